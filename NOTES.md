@@ -1,0 +1,17 @@
+# Notes
+
+## Open questions
+- **Should the face depend on the spelling?** Then changing one letter would change more than that
+  letter's part. So the face, ears, coat and tail tip come from the seed alone, and two growls with
+  one seed look like siblings.
+- **Should the growl be heard?** The spec's last line allows sound as WAV, but all that it describes
+  is a PPM sheet. There is no sound.
+
+## Rules that must always hold
+1. The same spelling and seed always give me the same sheet.
+2. If I change one letter, only that part of my creature changes.
+3. Each r is a ruffle and each o a round belly, capitals swell, and a question mark curls the tail.
+4. Whatever I type gets a face, and it's the same creature with the same face in every frame.
+5. The sound goes down the body from head to tail, and no letter is skipped or sounded twice.
+6. Ink is darker where strokes overlap, and the coloring misses the edges.
+7. What I get is a whole PPM picture, or a message that says why not.
