@@ -1,15 +1,21 @@
 import cli
 import io
+import ./sheet
 import ./spelling
 
-// Turns the noise that your stomach made into the creature that made it.
+// Turns the noise that your stomach made into a sprite sheet of the creature that made it.
 data Options {
   spelling: Spelling,  // how it went, such as grrrp or mmwooOOOoop
+  seed: u64 = 1,       // chooses the face, the ears and the coat
+  out: cli.File?,      // save the PPM sheet here, and don't print it
+  parts: Bool,         // list what each letter becomes, in place of the sheet
 }
 
 type Spelling = Text where not it.is_empty(), "needs at least one letter"
 
-Options is cli.Cli { spelling as "SPELLING" }
+Options is cli.Cli {
+  spelling as "SPELLING", seed as "-s --seed", out as "-o --out"
+}
 
 fn describe(letters: [spelling.Letter]) -> Text {
   var text = ""
@@ -24,7 +30,18 @@ fn describe(letters: [spelling.Letter]) -> Text {
 
 fn main() -> u8 {
   options = cli.read<Options>("growl") catch e { return cli.report(e) }
-  io.write_stdout(describe(spelling.read(options.spelling))) catch e {
+  if options.out is none and not options.parts and Terminal.is_terminal(:output) {
+    return io.report(2, "growl: a terminal can't show the sheet, so add --out FILE.ppm")
+  }
+
+  letters = spelling.read(options.spelling)
+  output = if options.parts {
+    describe(letters).into_bytes()
+  } else {
+    sheet.render(letters, options.seed)
+  }
+
+  io.save_or_print(options.out?.path(), add => add(output)) catch e {
     return io.report(1, "growl: {e}")
   }
 

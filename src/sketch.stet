@@ -64,6 +64,12 @@ pub fn Sketch.shape(edit self, outline: List<Point>, fill: Color?, pen: Pen = pe
   @outline(outline, pen)
 }
 
+// Color with no outline. It goes on bare paper, since pink on top of green would be mud.
+pub fn Sketch.patch(edit self, outline: List<Point>, color: Color, nib: F64) {
+  @clear([outline])
+  @color_in([outline], color, nib)
+}
+
 // Several outlines that make up one solid thing. Each is only inked where it's outside the others,
 // and for a little way beyond, which leaves a crease where two of them meet.
 pub fn Sketch.merged(edit self, outlines: [List<Point>], fill: Color, pen: Pen) {

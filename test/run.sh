@@ -2,4 +2,17 @@
 # Tries the built program, $PROGRAM. It runs in an empty folder.
 set -eu
 
-[ "$("$PROGRAM" grrrp | grep -c ruffle)" = 3 ]
+# Checks that a file is a PPM picture with exactly as many pixels as its header promises.
+expect_whole_ppm() {
+  [ "$(head -n 1 "$1")" = P6 ]
+  size=$(head -n 2 "$1" | tail -n 1)
+  [ "$(wc -c < "$1")" -eq $(($(head -n 3 "$1" | wc -c) + ${size% *} * ${size#* } * 3)) ]
+}
+
+[ "$("$PROGRAM" grrrp --parts | grep -c ruffle)" = 3 ]
+
+# Two runs agree, whether they print or save.
+"$PROGRAM" grrrp > printed.ppm
+"$PROGRAM" grrrp --out saved.ppm
+expect_whole_ppm saved.ppm
+cmp printed.ppm saved.ppm
