@@ -1,0 +1,115 @@
+// Where a creature's body lies in a frame.
+//
+// All of this depends on how many letters there are, and never on which. So a changed letter
+// doesn't push its neighbors along.
+import math { pi }
+import ./face { Expression }
+import ./geometry { Place, Point, fraction, point }
+import ./runs { Run }
+
+// A frame has room for this many stretches of body. With more letters, neighbors share one.
+pub const max_stretches = 60
+
+pub const floor_y = 352.0
+
+// The spine starts behind the head, and the first letter's stretch begins this far along it.
+pub const neck_length = 60.0
+
+// Half the thickness of a plain stretch, at a scale of 1.
+pub const girth = 32.0
+
+pub data Build {
+  stretches: Int,
+  length: F64,  // of the whole spine, at ease
+  scale: F64,   // of the girth and the trimmings, which is 1 for a short creature
+  humps: Int,   // how many arches it makes, where there's no room to lie straight
+}
+
+pub fn Build.new(letter_count: Size) -> Build {
+  require letter_count > 0
+
+  stretches = min(letter_count, max_stretches)
+  count = F64(stretches)
+  trunk = min(min(58 * count, 300 + 13 * count), 820)
+  scale = max((trunk / count / 58).pow(0.7), 0.45)
+  humps = if stretches <= 14 { 1 } else if stretches <= 28 { 2 } else { 3 }
+  Build { stretches, length: neck_length + trunk + rump_length(scale), scale, humps }
+}
+
+pub fn rump_length(scale: F64) -> F64 { 34 * scale }
+
+pub type Spine { points: List<Point>, distances: List<F64> }
+
+pub fn Spine.new(take points: List<Point>) -> Spine {
+  require points.size >= 2
+
+  var distances: List<F64> = [0]
+  for at in 1..points.size {
+    distances.push(distances[at - 1] + (points[at] - points[at - 1]).length())
+  }
+
+  Spine { points, distances }
+}
+
+pub fn Spine.length(self) -> F64 { @distances[@distances.size - 1] }
+
+// The place at a distance from the head, with x toward the tail and y toward the belly.
+pub fn Spine.place(self, distance: F64) -> Place {
+  next = @distances[1..@distances.size - 1].partition_point(reached => reached < distance) + 1
+  across = (@points[next] - @points[next - 1]).normalize_or_zero()
+  origin = @points[next - 1] + across * (distance - @distances[next - 1])
+  Place { origin, across, down: across.perpendicular() }
+}
+
+pub type Legs = standing | tiptoeing(F64) | tucked  // A stride's phase runs from 0 to 1.
+
+pub data Pose {
+  build: Build,
+  spine: Spine,
+  head: Place,
+  expression: Expression,
+  legs: Legs = :standing,
+  swell: F64 = 1,         // how much a held breath has blown up the whole body
+  sounding: Run? = none,  // the letters that are going off
+  wag: F64 = 0,           // the tail's turn, in radians
+}
+
+// How a creature carries itself when it's on its feet.
+pub data Stance {
+  room: F64 = 420,   // the most that there is from the middle of the head to the rump
+  lift: F64 = 0,     // above its usual height
+  tilt: F64 = 0,     // of the head
+  slither: F64 = 0,  // the height of a small wave that runs along the body
+  phase: F64 = 0,    // of that wave, from 0 to 1
+}
+
+// The x of the head that puts a creature in the middle of its frame.
+pub fn Build.centered_x(self) -> F64 { 300 - min(@length, Stance {}.room) / 2 }
+
+pub fn Build.stand(self, head_x: F64, stance: Stance, expression: Expression) -> Pose {
+  span = min(@length, stance.room)
+  humps = F64(@humps)
+
+  // This is about the height at which the arches take up the slack. The body bunches for the rest.
+  arch = min(2 / pi * (span * (@length - span)).sqrt() / humps, 25 + 32 * humps)
+  level = floor_y - girth * @scale - 42 - stance.lift
+  points = List.filled_by(161, step => {
+    t = fraction(step, 160)
+    past_neck = max(span * t - neck_length / 2, 0) / (span - neck_length / 2)
+    wave = stance.slither * (span * t / 45 - 2 * pi * stance.phase).sin()
+    point(head_x + span * t, level - arch * (pi * humps * past_neck).sin().powi(2) + wave)
+  })
+
+  head = Place.at(head_x, points[0].y - 24).turned(stance.tilt)
+  Pose { build: self, spine: Spine.new(points), head, expression }
+}
+
+// How far along the spine the trunk is, at a fraction of the way from its first letter to its last.
+pub fn Pose.distance_at(self, along: F64) -> F64 {
+  neck_length + (@spine.length() - neck_length - rump_length(@build.scale)) * along
+}
+
+// The middle of one stretch of body.
+pub fn Pose.stretch(self, at: Int) -> Place {
+  @spine.place(@distance_at(fraction(2 * at + 1, 2 * @build.stretches)))
+}
