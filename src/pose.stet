@@ -88,20 +88,34 @@ pub fn Build.centered_x(self) -> F64 { 300 - min(@length, Stance {}.room) / 2 }
 
 pub fn Build.stand(self, head_x: F64, stance: Stance, expression: Expression) -> Pose {
   span = min(@length, stance.room)
-  humps = F64(@humps)
-
-  // This is about the height at which the arches take up the slack. The body bunches for the rest.
-  arch = min(2 / pi * (span * (@length - span)).sqrt() / humps, 25 + 32 * humps)
+  arches = @arches(span)
+  squeeze = span / arches[arches.size - 1].x
   level = floor_y - girth * @scale - 42 - stance.lift
-  points = List.filled_by(161, step => {
-    t = fraction(step, 160)
-    past_neck = max(span * t - neck_length / 2, 0) / (span - neck_length / 2)
-    wave = stance.slither * (span * t / 45 - 2 * pi * stance.phase).sin()
-    point(head_x + span * t, level - arch * (pi * humps * past_neck).sin().powi(2) + wave)
+  points = arches.map(spot => {
+    x = spot.x * squeeze
+    wave = stance.slither * (x / 45 - 2 * pi * stance.phase).sin()
+    point(head_x + x, level + spot.y * squeeze + wave)
   })
 
   head = Place.at(head_x, points[0].y - 24).turned(stance.tilt)
   Pose { build: self, spine: Spine.new(points), head, expression }
+}
+
+// A line from (0, 0) that meanders as a river does, which gives round arches and round dips. They
+// take up what they can of the length that doesn't fit in the span, and the body bunches for the
+// rest.
+fn Build.arches(self, span: F64) -> List<Point> {
+  steepest = if @humps == 1 { 0.65 } else { 1.35 }
+  steepness = (2.2 * (1 - span / @length).sqrt()).clamp(0.2, steepest)
+  var line: List<Point> = [point(0, 0)]
+  for step in 0..160 {
+    past_neck =
+      max(@length * fraction(2 * step + 1, 320) - neck_length, 0) / (@length - neck_length)
+    slope = -steepness * (2 * pi * F64(@humps) * past_neck).sin()
+    line.push(line[step] + geometry.heading(slope) * (@length / 160))
+  }
+
+  line
 }
 
 // How far along the spine the trunk is, at a fraction of the way from its first letter to its last.

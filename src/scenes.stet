@@ -1,7 +1,8 @@
 // The creature's small life during an exam, a frame at a time.
+import ./body
 import ./creature { Creature }
 import ./face { Expression }
-import ./geometry { Place }
+import ./pose { Build, Pose, Stance }
 import ./sketch { Sketch }
 import ./storyboard { Frame, Step }
 
@@ -24,5 +25,9 @@ table held_breath(step: Step) -> Expression {
 }
 
 fn draw_holding_breath(edit sketch: Sketch, creature: Creature, step: Step) {
-  face.draw(edit sketch, Place.at(300, 240), creature.looks, held_breath(step))
+  build = Build(creature.parts.size)
+  expression = held_breath(step)
+  stance = Stance { lift: 12 * expression.puff, tilt: if step == 1 { 0.2 } else { 0.0 } }
+  standing = build.stand(build.centered_x(), stance, expression)
+  body.draw(edit sketch, creature, Pose { ..standing, swell: 1 + 0.28 * expression.puff })
 }

@@ -1,0 +1,155 @@
+// Draws a whole creature in a pose.
+import math { pi, tau }
+import splitmix
+import ./canvas { Color }
+import ./creature { Creature, Part }
+import ./face
+import ./geometry { Place, Point, fraction, heading, point }
+import ./pens { Pen }
+import ./pose { Pose, floor_y, girth }
+import ./runs
+import ./sketch { Sketch }
+
+// One stretch of body where it lies, at its own size.
+data Stretch { part: Part, place: Place, is_bulging: Bool }
+
+pub fn draw(edit sketch: Sketch, creature: Creature, pose: Pose) {
+  coat = face.coat_color(creature.looks.coat)
+  pen = pens.outline.scaled(pose.build.scale.pow(0.35))
+  stretches = lay_out(creature, pose)
+
+  draw_legs(edit sketch, pose, coat)
+  rump = pose.spine.place(pose.spine.length() - 3)
+  draw_tail(edit sketch, rump.turned(pose.wag), creature)
+
+  var outlines: List<List<Point>> = [trunk(stretches, pose)]
+  for stretch in stretches {
+    if stretch.is_bulging { outlines.push(stretch.place.oval(0, 0, 29, girth)) }
+  }
+
+  sketch.merged(outlines, coat, pen)
+  for stretch in reverse stretches {
+    if stretch.part.feature == :belly { draw_belly(edit sketch, stretch.place, coat, pen) }
+  }
+
+  face.draw(edit sketch, pose.head, creature.looks, pose.expression)
+}
+
+fn draw_belly(edit sketch: Sketch, place: Place, coat: Color, pen: Pen) {
+  sketch.shape(place.oval(0, 0, 39, 43), coat, pen)
+  sketch.patch(place.oval(6, 13, 21, 21), pens.cream, pen.width * 1.8)
+  sketch.line(place.moved(6, 15).arc(4, 4, 0, pi), pen.scaled(0.6))
+}
+
+fn lay_out(creature: Creature, pose: Pose) -> List<Stretch> {
+  var stretches = List<Stretch>()
+  for at, run in runs.split(creature.parts.size, pose.build.stretches) {
+    part = blend(creature.parts[run.first..run.end])
+    is_sounding = pose.sounding is some(loud) and loud.first <= run.first < loud.end
+    size = (if part.is_swollen { 1.42 } else { 1.0 }) * (if is_sounding { 1.35 } else { 1.0 })
+
+    // It swells more upward than lengthways, so as not to hide its neighbors.
+    place = pose.stretch(at).scaled(pose.build.scale).stretched(size.sqrt(), size * pose.swell)
+    stretches.push(Stretch { part, place, is_bulging: part.is_swollen or is_sounding })
+  }
+
+  stretches
+}
+
+// Letters that share a stretch all have a say in which of them it shows, and in how it leans.
+fn blend(parts: [Part]) -> Part {
+  var quirk: u64 = 0
+  for part in parts { quirk = splitmix.mix(quirk +% part.quirk) }
+  Part { ..parts[Int(quirk % u64(parts.size))], quirk }
+}
+
+// A tube around the spine, which pinches in at each waist and is rounded at both ends.
+fn trunk(stretches: [Stretch], pose: Pose) -> List<Point> {
+  length = pose.spine.length()
+  (start, end) = (pose.distance_at(0), pose.distance_at(1))
+  var back = List<Point>(), underside = List<Point>()
+  for step in 0..=240 {
+    distance = length * fraction(step, 240)
+    along = (distance - start) / (end - start) * F64(stretches.size)
+    var radius = girth * pose.build.scale * pose.swell
+    if stretches.get(geometry.whole(along)) is some(here) and here.part.feature == :waist {
+      radius *= 1 - 0.6 * (pi * along).sin().powi(2)
+    }
+
+    if distance < 30 { radius *= (1 - 0.99 * (1 - distance / 30).powi(2)).sqrt() }
+    if distance > end {
+      radius *= (1 - 0.99 * ((distance - end) / (length - end)).powi(2)).sqrt()
+    }
+
+    place = pose.spine.place(distance)
+    back.push(place.point(0, -radius))
+    underside.push(place.point(0, radius))
+  }
+
+  back + underside.reversed()
+}
+
+// There's a pair of legs at each end, and one more wherever the body comes down between humps.
+fn draw_legs(edit sketch: Sketch, pose: Pose, coat: Color) {
+  if pose.legs == :tucked { return }
+  for pair in 0..=pose.build.humps {
+    distance = if pair == 0 { 32.0 } else { pose.distance_at(fraction(pair, pose.build.humps)) }
+    for side in 0..2 {
+      hip = pose.spine.place(distance + 20 * F64(side) - 10).origin
+      if pose.legs is :tiptoeing(phase) {
+        draw_tiptoe(edit sketch, hip, tau * phase + pi * F64(side + pair), coat)
+      } else {
+        foot = Place.at(hip.x + 12 * F64(side) - 6, floor_y - 8)
+        sketch.line(geometry.smooth([hip, foot.point(2, -18), foot.origin]), pens.outline)
+        sketch.shape(foot.oval(-6, 0, 13, 8), coat, pens.detail.scaled(1.2))
+      }
+    }
+  }
+}
+
+// For half of the stride the toe slides back along the floor, and then the knee comes up high.
+fn draw_tiptoe(edit sketch: Sketch, hip: Point, stride: F64, coat: Color) {
+  lift = max(stride.sin(), 0)
+  ankle = point(hip.x + 22 * stride.cos() - 14 * lift, floor_y - 24 - 26 * lift)
+  knee = hip.mix(ankle, 0.68) + point(-5 - 26 * lift, -6 * lift)
+  sketch.line([hip, knee, ankle], pens.outline)
+  foot = Place.at(ankle.x, ankle.y).turned(0.3 + 0.3 * lift)
+  sketch.shape(foot.blob([(0, -3), (8, 4), (1, 24), (-7, 8)]), coat, pens.detail.scaled(1.2))
+}
+
+// The tail grows from (0, 0), away along x and then up.
+pub fn draw_tail(edit sketch: Sketch, root: Place, creature: Creature) {
+  line = if creature.tail_curls == 0 {
+    root.curve([(-6, 0), (18, -3), (34, -18), (40, -42)])
+  } else {
+    root.path(spiral(creature.tail_curls))
+  }
+
+  sketch.line(line, pens.outline)
+  end = line[line.size - 1]
+  toward = end - line[line.size - 2]
+  size = if creature.tail_curls == 0 { 1.0 } else { 0.62 }
+  tip = Place.at(end.x, end.y).turned(toward.y.atan2(toward.x) + pi / 2).scaled(size)
+  outline = match creature.looks.tail_tip {
+    :tuft => tip.curve([(0, 3), (-12, -8), (-9, -20), (0, -32), (1, -31), (12, -12), (0, 3)])
+    :heart => heart(tip.moved(0, -12))
+    :bobble => tip.circle(0, -9, 12)
+  }
+
+  sketch.shape(outline, pens.pink, pens.detail.scaled(1.1))
+}
+
+// Each question mark winds the tail tighter, by less each time, so there's always room.
+fn spiral(curls: Int) -> List<(F64, F64)> {
+  turns = 2.1 - 0.8 / F64(curls)
+  List.filled_by(81, step => {
+    t = fraction(step, 80)
+    spot = heading(1.9 - tau * turns * t) * (46 - 38 * t)
+    (10 + spot.x, spot.y - 43)
+  })
+}
+
+pub fn heart(place: Place) -> List<Point> {
+  place.curve([(0, 14), (-15, -3), (-9, -13), (0, -6)])
+    + place.curve([(0, -6), (9, -13), (15, -3), (0, 14)])
+}
