@@ -9,6 +9,7 @@ import ./pens { Pen }
 import ./pose { Pose, floor_y, girth }
 import ./runs
 import ./sketch { Sketch }
+import ./trimmings
 
 // One stretch of body where it lies, at its own size.
 data Stretch { part: Part, place: Place, is_bulging: Bool }
@@ -16,6 +17,7 @@ data Stretch { part: Part, place: Place, is_bulging: Bool }
 pub fn draw(edit sketch: Sketch, creature: Creature, pose: Pose) {
   coat = face.coat_color(creature.looks.coat)
   pen = pens.outline.scaled(pose.build.scale.pow(0.35))
+  fine_pen = pens.detail.scaled(1.2 * pose.build.scale.sqrt())
   stretches = lay_out(creature, pose)
 
   draw_legs(edit sketch, pose, coat)
@@ -24,6 +26,8 @@ pub fn draw(edit sketch: Sketch, creature: Creature, pose: Pose) {
 
   var outlines: List<List<Point>> = [trunk(stretches, pose)]
   for stretch in stretches {
+    trimmings.draw_behind(edit sketch, stretch.part, stretch.place, fine_pen)
+    outlines += trimmings.bulges(stretch.part, stretch.place)
     if stretch.is_bulging { outlines.push(stretch.place.oval(0, 0, 29, girth)) }
   }
 
@@ -32,11 +36,15 @@ pub fn draw(edit sketch: Sketch, creature: Creature, pose: Pose) {
     if stretch.part.feature == :belly { draw_belly(edit sketch, stretch.place, coat, pen) }
   }
 
+  for stretch in reverse stretches {
+    trimmings.draw_over(edit sketch, stretch.part, stretch.place, fine_pen)
+  }
+
   face.draw(edit sketch, pose.head, creature.looks, pose.expression)
 }
 
 fn draw_belly(edit sketch: Sketch, place: Place, coat: Color, pen: Pen) {
-  sketch.shape(place.oval(0, 0, 39, 43), coat, pen)
+  sketch.shape(place.oval(0, 0, 40, 46), coat, pen)
   sketch.patch(place.oval(6, 13, 21, 21), pens.cream, pen.width * 1.8)
   sketch.line(place.moved(6, 15).arc(4, 4, 0, pi), pen.scaled(0.6))
 }

@@ -35,3 +35,44 @@ test "a question mark anywhere curls the tail, and a second curls it tighter" {
   (a, b) = each(("eeee", "?eee"), ("?eee", "??ee"))
   expect differences(portrait(a), portrait(b)).count(spot => spot.x > rump_x) > 500
 }
+
+test "every feature looks different from every other" {
+  pictures = "abcdefghijklmnopqrstuvwxyz?! .7".char_list().map(symbol => portrait("e{symbol}e"))
+  middle = standing(3).stretch(1).origin
+  for at, picture in pictures {
+    for other in pictures[..at] {
+      var count = 0
+      for y in geometry.whole(middle.y) - 90..geometry.whole(middle.y) + 70 {
+        for x in geometry.whole(middle.x) - 29..geometry.whole(middle.x) + 29 {
+          if picture.color_at(x, y) != other.color_at(x, y) { count += 1 }
+        }
+      }
+
+      expect count > 400
+    }
+  }
+}
+
+test "each r is a ruffle that stands up from the back" {
+  count = each(1..=6)
+  picture = portrait("e" + "r".repeat(count))
+  for at in 0..=count {
+    above = standing(count + 1).stretch(at).point(-6, -43)
+
+    // The lilac coat may run over the edge as far as this, so look for red or pink.
+    has_ruffle = inked(picture).any(spot => {
+      color = picture.color_at(geometry.whole(spot.x), geometry.whole(spot.y))
+      (spot - above).length() < 4 and Int(color.red) > Int(color.blue) + 40
+    })
+
+    expect has_ruffle == (at > 0)
+  }
+}
+
+test "where letters share a stretch, a change to one of them still stays in that stretch" {
+  before = portrait("grrrp".repeat(30))
+  after = portrait("grrrp".repeat(15) + "wrrrp" + "grrrp".repeat(14))
+  changed = differences(before, after)
+  expect changed.size > 0
+  expect changed.all(spot => (spot - standing(150).stretch(30).origin).length() < 60)
+}

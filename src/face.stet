@@ -80,7 +80,7 @@ fn draw_ear(edit sketch: Sketch, root: Place, looks: Looks) {
       sketch.patch(root.circle(2, -18, 10), pens.pink, 7)
     }
     :floppy => sketch.shape(
-      root.blob([(-10, 6), (-6, -18), (22, -30), (52, -16), (58, 8), (40, 14), (18, 2)]),
+      root.blob([(-12, 6), (-8, -16), (14, -26), (38, -14), (48, 10), (34, 20), (16, 6)]),
       coat,
     )
     :pointed => {

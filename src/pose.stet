@@ -13,7 +13,7 @@ pub const max_stretches = 60
 pub const floor_y = 352.0
 
 // The spine starts behind the head, and the first letter's stretch begins this far along it.
-pub const neck_length = 60.0
+pub const neck_length = 68.0
 
 // Half the thickness of a plain stretch, at a scale of 1.
 pub const girth = 32.0
