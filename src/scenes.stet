@@ -3,16 +3,56 @@ import ./body
 import ./creature { Creature }
 import ./face { Expression }
 import ./pose { Build, Pose, Stance }
+import ./props
 import ./sketch { Sketch }
 import ./storyboard { Frame, Step }
 
 pub const width = 600
 pub const height = 400
 
-pub fn draw(edit sketch: Sketch, creature: Creature, frame: Frame) {
+pub fn pose_in(frame: Frame, letter_count: Size) -> Pose {
+  build = Build(letter_count)
   match frame {
-    :holding_breath(step) => draw_holding_breath(edit sketch, creature, step)
+    :peeking(step) => peeking(build, step)
+    :holding_breath(step) => holding_breath(build, step)
   }
+}
+
+pub fn draw(edit sketch: Sketch, creature: Creature, frame: Frame) {
+  posed = pose_in(frame, creature.parts.size)
+  props.draw_floor(edit sketch)
+  match frame {
+    :peeking(_) => draw_peeking(edit sketch, creature, posed)
+    :holding_breath(_) => body.draw(edit sketch, creature, posed)
+  }
+}
+
+// How far out the creature dares to come, from 0 to 1, and how it looks there.
+table peek(step: Step) -> (F64, Expression) {
+  0    => (0, Expression { mouth: :pursed, gaze: (0, -0.6), droop: 1 })
+  1    => (0.15, Expression { mouth: :pursed, gaze: (-1, 0), droop: 0.7 })
+  2    => (0.5, Expression { mouth: :wobbly, gaze: (1, -0.8), droop: 0.2 })
+  3    => (0.05, Expression { lids: :squeezed, mouth: :wobbly, droop: 1 })
+  4    => (0.65, Expression { mouth: :pursed, gaze: (-1, 0.3) })
+  else => (1, Expression { droop: -0.4 })
+}
+
+fn peeking(build: Build, step: Step) -> Pose {
+  (boldness, expression) = peek(step)
+  head_x = 300 - min(205, 0.6 * build.length) * boldness
+
+  // A long creature bunches up under the sweater, and its tail sticks out on the other side.
+  stance = Stance { room: 512 - head_x, lift: -24, tilt: 0.25 * expression.gaze.0 * boldness }
+
+  build.stand(head_x, stance, expression)
+}
+
+fn draw_peeking(edit sketch: Sketch, creature: Creature, posed: Pose) {
+  // The hem rests on the creature's head at first, and then on its back.
+  lift = 130 - 0.1 * (300 - posed.head.origin.x)
+  props.draw_sweater_shadow(edit sketch, lift)
+  body.draw(edit sketch, creature, posed)
+  props.draw_sweater(edit sketch, lift)
 }
 
 table held_breath(step: Step) -> Expression {
@@ -24,10 +64,8 @@ table held_breath(step: Step) -> Expression {
   else => Expression { lids: :wide, mouth: :pursed, puff: 1, is_flushed: true, droop: -0.8 }
 }
 
-fn draw_holding_breath(edit sketch: Sketch, creature: Creature, step: Step) {
-  build = Build(creature.parts.size)
+fn holding_breath(build: Build, step: Step) -> Pose {
   expression = held_breath(step)
   stance = Stance { lift: 12 * expression.puff, tilt: if step == 1 { 0.2 } else { 0.0 } }
-  standing = build.stand(build.centered_x(), stance, expression)
-  body.draw(edit sketch, creature, Pose { ..standing, swell: 1 + 0.28 * expression.puff })
+  Pose { ..build.stand(build.centered_x(), stance, expression), swell: 1 + 0.28 * expression.puff }
 }

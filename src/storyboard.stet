@@ -3,6 +3,12 @@
 pub const columns = 6
 
 pub type Step = Int where 0 <= it < columns
-pub type Frame = holding_breath(Step)
+pub type Frame = peeking(Step) | holding_breath(Step)
 
-pub fn frames() -> List<Frame> { List.filled_by(columns, step => Frame.holding_breath(step)) }
+pub fn frames() -> List<Frame> {
+  row(step => :peeking(step)) + row(step => :holding_breath(step))
+}
+
+fn row(frame_at: fn(Step) -> Frame) -> List<Frame> {
+  List.filled_by(columns, step => frame_at(step))
+}

@@ -1,0 +1,95 @@
+// The things in the exam hall.
+import ./canvas { Color, rgb }
+import ./geometry { Place }
+import ./pens { Pen }
+import ./pose { floor_y }
+import ./sketch { Sketch }
+
+const page: Place = Place.at(0, 0)
+const school_blue: Color = rgb(0x8496e0)
+
+pub fn draw_floor(edit sketch: Sketch) {
+  pen = Pen { color: pens.tan, width: 9 }
+  sketch.line(page.path([(24, floor_y + 6), (576, floor_y + 5)]), pen)
+  for (from, to) in [(70.0, 190.0), (300, 350), (420, 530)] {
+    sketch.line(page.path([(from, floor_y + 22), (to, floor_y + 21)]), pen.scaled(0.7))
+  }
+}
+
+// A sweater that was dropped on the floor. It covers x from about 260 to 505, and the left corner
+// of its hem is raised by `lift`.
+fn sweater_hem(lift: F64) -> List<(F64, F64)> {
+  [
+    (272 - 0.12 * lift, floor_y - lift),
+    (330, floor_y - 0.92 * lift),
+    (385, floor_y - 0.4 * lift),
+    (440, floor_y),
+    (505, floor_y + 2),
+  ]
+}
+
+// The dark under the raised hem.
+pub fn draw_sweater_shadow(edit sketch: Sketch, lift: F64) {
+  gap = page.curve(sweater_hem(lift)) + page.path([(280, floor_y)])
+  sketch.color_in([gap], rgb(0x9890b8), 12)
+}
+
+pub fn draw_sweater(edit sketch: Sketch, lift: F64) {
+  hem = page.curve(sweater_hem(lift))
+  body = hem
+    + page.curve([(505, floor_y), (506, 230), (496, 110), (470, 66), (436, 50)])
+    + page.curve([(364, 50), (322, 64), (292, 110), (278 - 0.1 * lift, floor_y - lift - 20)])
+
+  sketch.shape(body, school_blue)
+
+  // The hem is ribbed, with a stripe in the school's other color.
+  sketch.line(hem.map(spot => spot + geometry.point(0, -24)), pens.detail)
+  for at in 1..hem.size - 1 by 2 {
+    sketch.line([hem[at], hem[at] + geometry.point(0, -22)], pens.detail.scaled(0.8))
+  }
+
+  draw_sleeve(edit sketch, Place.at(318, 66).turned(0.35 + lift / 400), 124)
+  draw_sleeve(edit sketch, Place.at(484, 72).stretched(-1, 1).turned(0.42), 130)
+  draw_collar(edit sketch, Place.at(400, 48))
+
+  crest = Place.at(440, 166)
+  sketch.shape(
+    crest.curve([(-17, -18), (-16, 6), (0, 21), (16, 6), (17, -18)]),
+    pens.yellow,
+    pens.detail,
+  )
+  sketch.line(crest.path([(-9, 3), (0, -8), (9, 3)]), Pen { color: pens.red, width: 6 })
+}
+
+// It hangs down from (0, 0).
+fn draw_sleeve(edit sketch: Sketch, shoulder: Place, length: F64) {
+  cuff = shoulder.moved(18, length)
+  arm = shoulder.curve([(-2, -6), (-8, length / 2), (-2, length)])
+    + shoulder.curve([(38, length), (46, length / 2), (46, 24)])
+
+  sketch.clear([arm])
+  sketch.color_in([arm], school_blue, 12)
+  sketch.line(arm, pens.outline)
+  sketch.shape(
+    cuff.path([(-18, 0), (18, 0), (16, 22), (-16, 22)]),
+    pens.yellow,
+    pens.detail.scaled(1.3),
+  )
+  for x in [-7.0, 6] {
+    sketch.line(cuff.path([(x, 2), (x, 20)]), pens.detail.scaled(0.8))
+  }
+}
+
+// A V-neck, with a shirt collar and a tie still in it.
+fn draw_collar(edit sketch: Sketch, neck: Place) {
+  sketch.shape(neck.path([(-48, 4), (48, 4), (0, 96)]), pens.yellow)
+  sketch.shape(neck.path([(-34, 0), (34, 0), (0, 72)]), none, pens.detail)
+  sketch.shape(neck.path([(0, 8), (11, 48), (0, 70), (-11, 48)]), pens.red, pens.detail)
+  for side in [-1.0, 1] {
+    sketch.shape(
+      neck.stretched(side, 1).path([(0, 10), (30, -12), (40, 2), (20, 32)]),
+      none,
+      pens.detail,
+    )
+  }
+}

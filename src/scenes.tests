@@ -1,0 +1,55 @@
+import ./canvas { Canvas }
+import ./geometry { Point, whole }
+import ./spelling
+import ./storyboard
+
+fn picture(growler: Creature, frame: Frame, wobble: u64) -> Canvas {
+  var sketch = Sketch.new(width, height, wobble)
+  draw(edit sketch, growler, frame)
+  sketch.canvas
+}
+
+// Checks that in every frame the eyes and the mouth are inside the frame, and that each of their
+// pixels is just as it would be with nothing else in the picture.
+fn check_face_shows(typed: Str, seed: u64) {
+  growler = creature.grow(spelling.read(typed), seed)
+  for frame in storyboard.frames() {
+    posed = pose_in(frame, growler.parts.size)
+    var alone = Sketch.new(width, height, seed)
+    face.draw(edit alone, posed.head, growler.looks, posed.expression)
+    scene = picture(growler, frame, seed)
+    var dark = 0
+    for spot in face_spots(posed) {
+      color = scene.color_at(whole(spot.x), whole(spot.y))
+      expect color == alone.canvas.color_at(whole(spot.x), whole(spot.y))
+      if color.green < 90 { dark += 1 }
+    }
+
+    expect dark > 200
+  }
+}
+
+fn face_spots(posed: Pose) -> List<Point> {
+  var spots = List<Point>()
+  for y in -18..32 {
+    reach = if y < 12 { 36 } else { 12 }
+    for x in -reach..reach { spots.push(posed.head.point(F64(x - 5), F64(y))) }
+  }
+
+  spots
+}
+
+test "a single letter or a mashed keyboard shows its face in every frame" {
+  set_time_limit(120s)
+  (typed, seed) = each(
+    ("o", 1),
+    ("W", 2),
+    (" ", 3),
+    ("grrrp?", 4),
+    ("mmwooOOOoop", 5),
+    ("asdkjfhQWElkjhasd;lfkj[p09u", 6),
+    ("WOWOWYRFWOWOWYRFWOWOWYRFWOWOWYRFWOWOWYRFWOWOWYRFWOWOWYRFWOWOWYRF", 7),
+  )
+
+  check_face_shows(typed, u64(seed))
+}
