@@ -15,6 +15,12 @@ import ./trimmings
 data Stretch { part: Part, place: Place, is_bulging: Bool }
 
 pub fn draw(edit sketch: Sketch, creature: Creature, pose: Pose) {
+  draw_from_neck(edit sketch, creature, pose)
+  face.draw(edit sketch, pose.head, creature.looks, pose.expression)
+}
+
+// All but the head, for a scene in which something passes between the two.
+pub fn draw_from_neck(edit sketch: Sketch, creature: Creature, pose: Pose) {
   coat = face.coat_color(creature.looks.coat)
   pen = pens.outline.scaled(pose.build.scale.pow(0.35))
   fine_pen = pens.detail.scaled(1.2 * pose.build.scale.sqrt())
@@ -39,8 +45,6 @@ pub fn draw(edit sketch: Sketch, creature: Creature, pose: Pose) {
   for stretch in reverse stretches {
     trimmings.draw_over(edit sketch, stretch.part, stretch.place, fine_pen)
   }
-
-  face.draw(edit sketch, pose.head, creature.looks, pose.expression)
 }
 
 fn draw_belly(edit sketch: Sketch, place: Place, coat: Color, pen: Pen) {
@@ -126,7 +130,7 @@ fn draw_tiptoe(edit sketch: Sketch, hip: Point, stride: F64, coat: Color) {
 }
 
 // The tail grows from (0, 0), away along x and then up.
-pub fn draw_tail(edit sketch: Sketch, root: Place, creature: Creature) {
+fn draw_tail(edit sketch: Sketch, root: Place, creature: Creature) {
   line = if creature.tail_curls == 0 {
     root.curve([(-6, 0), (18, -3), (34, -18), (40, -42)])
   } else {

@@ -93,3 +93,33 @@ fn draw_collar(edit sketch: Sketch, neck: Place) {
     )
   }
 }
+
+pub const desk_spacing = 390.0
+
+pub fn draw_far_desk_legs(edit sketch: Sketch, x: F64) {
+  pen = Pen { color: rgb(0x9c8cb4), width: 4.5 }
+  sketch.shape(Place.at(x, 0).path([(36, 96), (226, 96), (226, 108), (36, 108)]), pens.gray, pen)
+  for leg in [36.0, 226] {
+    draw_desk_leg(edit sketch, Place.at(x + leg, 0), floor_y - 6, 9, pen)
+  }
+}
+
+// The top and the near leg. Somebody has stuck their gum underneath.
+pub fn draw_desk(edit sketch: Sketch, x: F64) {
+  desk = Place.at(x, 0)
+  draw_desk_leg(edit sketch, desk.moved(296, 0), floor_y + 28, 11, pens.outline)
+  sketch.shape(
+    desk.blob([(112, 44), (116, 60), (128, 62), (134, 74), (142, 60), (150, 44)]),
+    pens.pink,
+    pens.detail,
+  )
+  sketch.shape(desk.path([(4, 16), (330, 16), (330, 50), (4, 50)]), pens.tan)
+  sketch.line(desk.curve([(40, 32), (110, 36), (190, 30)]), Pen { color: pens.brown, width: 3.5 })
+}
+
+fn draw_desk_leg(edit sketch: Sketch, leg: Place, bottom: F64, half: F64, pen: Pen) {
+  sketch.shape(leg.path([(-half, 44), (half, 44), (half, bottom), (-half, bottom)]), pens.gray, pen)
+  rubber =
+    leg.moved(0, bottom).path([(-half - 2, -20), (half + 2, -20), (half + 5, 2), (-half - 5, 2)])
+  sketch.shape(rubber, pens.brown, pen)
+}

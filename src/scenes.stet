@@ -1,11 +1,13 @@
 // The creature's small life during an exam, a frame at a time.
+import math { tau }
 import ./body
 import ./creature { Creature }
 import ./face { Expression }
+import ./geometry { fraction }
 import ./pose { Build, Pose, Stance }
 import ./props
 import ./sketch { Sketch }
-import ./storyboard { Frame, Step }
+import ./storyboard { Frame, Step, columns }
 
 pub const width = 600
 pub const height = 400
@@ -14,6 +16,7 @@ pub fn pose_in(frame: Frame, letter_count: Size) -> Pose {
   build = Build(letter_count)
   match frame {
     :peeking(step) => peeking(build, step)
+    :tiptoeing(step) => tiptoeing(build, step)
     :holding_breath(step) => holding_breath(build, step)
   }
 }
@@ -23,6 +26,7 @@ pub fn draw(edit sketch: Sketch, creature: Creature, frame: Frame) {
   props.draw_floor(edit sketch)
   match frame {
     :peeking(_) => draw_peeking(edit sketch, creature, posed)
+    :tiptoeing(step) => draw_tiptoeing(edit sketch, creature, posed, step)
     :holding_breath(_) => body.draw(edit sketch, creature, posed)
   }
 }
@@ -53,6 +57,39 @@ fn draw_peeking(edit sketch: Sketch, creature: Creature, posed: Pose) {
   props.draw_sweater_shadow(edit sketch, lift)
   body.draw(edit sketch, creature, posed)
   props.draw_sweater(edit sketch, lift)
+}
+
+// This row is a loop: the creature walks on the spot, and one desk goes by in six frames.
+fn tiptoeing(build: Build, step: Step) -> Pose {
+  phase = fraction(step, columns)
+  sway = (tau * phase).sin()
+  stance = Stance {
+    lift: 30 + 6 * (2 * tau * phase).cos(),
+    tilt: 0.12 * sway - 0.06,
+    slither: 6,
+    phase,
+  }
+
+  expression = Expression {
+    mouth: :pursed,
+    gaze: (-(tau * phase).cos(), -0.7 * sway),
+    droop: 0.3 * sway,
+  }
+
+  Pose {
+    ..build.stand(build.centered_x(), stance, expression),
+    legs: :tiptoeing(phase),
+    wag: -0.2 * sway,
+  }
+}
+
+// It threads its way in front of each desk's far legs, and behind the near one.
+fn draw_tiptoeing(edit sketch: Sketch, creature: Creature, posed: Pose, step: Step) {
+  desks = [-1.0, 0, 1].map(desk => props.desk_spacing * (desk + fraction(step, columns)))
+  for x in desks { props.draw_far_desk_legs(edit sketch, x) }
+  body.draw_from_neck(edit sketch, creature, posed)
+  for x in desks { props.draw_desk(edit sketch, x) }
+  face.draw(edit sketch, posed.head, creature.looks, posed.expression)
 }
 
 table held_breath(step: Step) -> Expression {

@@ -53,3 +53,12 @@ test "a single letter or a mashed keyboard shows its face in every frame" {
 
   check_face_shows(typed, u64(seed))
 }
+
+test "on tiptoe it stands taller, and no two frames have the same stride" {
+  strides = List.filled_by(columns, step => pose_in(:tiptoeing(step), 5))
+  at_ease = pose_in(:holding_breath(0), 5)
+  for at, stride in strides {
+    expect stride.head.origin.y < at_ease.head.origin.y - 10
+    expect strides[..at].all(earlier => earlier.legs != stride.legs)
+  }
+}
