@@ -84,7 +84,7 @@ pub data Stance {
 }
 
 // The x of the head that puts a creature in the middle of its frame.
-pub fn Build.centered_x(self) -> F64 { 300 - min(@length, Stance {}.room) / 2 }
+pub fn Build.centered_x(self) -> F64 { 310 - min(@length, Stance {}.room) / 2 }
 
 pub fn Build.stand(self, head_x: F64, stance: Stance, expression: Expression) -> Pose {
   span = min(@length, stance.room)

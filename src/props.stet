@@ -1,6 +1,8 @@
 // The things in the exam hall.
+import math { tau }
 import ./canvas { Color, rgb }
 import ./geometry { Place }
+import ./lettering
 import ./pens { Pen }
 import ./pose { floor_y }
 import ./sketch { Sketch }
@@ -122,4 +124,28 @@ fn draw_desk_leg(edit sketch: Sketch, leg: Place, bottom: F64, half: F64, pen: P
   rubber =
     leg.moved(0, bottom).path([(-half - 2, -20), (half + 2, -20), (half + 5, 2), (-half - 5, 2)])
   sketch.shape(rubber, pens.brown, pen)
+}
+
+pub fn draw_clock(edit sketch: Sketch, seconds: Int) {
+  dial = Place.at(525, 62)
+  sketch.shape(dial.circle(0, 0, 43), pens.teal)
+  sketch.shape(dial.circle(0, 0, 33), none, pens.detail)
+  for quarter in 0..4 {
+    sketch.dot(dial.turned(tau * F64(quarter) / 4).point(0, -26), pens.detail)
+  }
+
+  sketch.line(dial.path([(-13, -10), (0, 0), (7, -21)]), pens.detail.scaled(1.2))
+  hand = dial.turned(tau * F64(seconds) / 60).path([(0, 6), (0, -29)])
+  sketch.line(hand, Pen { color: pens.red, width: 4 })
+}
+
+pub fn draw_silence_sign(edit sketch: Sketch) {
+  sign = Place.at(125, 52).turned(-0.05)
+  sketch.shape(sign.path([(-98, -28), (98, -28), (98, 28), (-98, 28)]), pens.cream, pens.detail)
+  lettering.write(edit sketch, "SILENCE", sign.moved(0, 14).scaled(4), Pen {
+    color: pens.red,
+    width: 5,
+  })
+
+  sketch.dot(sign.point(0, -28), Pen { color: pens.blue, width: 12 })
 }

@@ -4,6 +4,7 @@ import ./body
 import ./creature { Creature }
 import ./face { Expression }
 import ./geometry { fraction }
+import ./marks
 import ./pose { Build, Pose, Stance }
 import ./props
 import ./sketch { Sketch }
@@ -27,7 +28,7 @@ pub fn draw(edit sketch: Sketch, creature: Creature, frame: Frame) {
   match frame {
     :peeking(_) => draw_peeking(edit sketch, creature, posed)
     :tiptoeing(step) => draw_tiptoeing(edit sketch, creature, posed, step)
-    :holding_breath(_) => body.draw(edit sketch, creature, posed)
+    :holding_breath(step) => draw_holding_breath(edit sketch, creature, posed, step)
   }
 }
 
@@ -105,4 +106,13 @@ fn holding_breath(build: Build, step: Step) -> Pose {
   expression = held_breath(step)
   stance = Stance { lift: 12 * expression.puff, tilt: if step == 1 { 0.2 } else { 0.0 } }
   Pose { ..build.stand(build.centered_x(), stance, expression), swell: 1 + 0.28 * expression.puff }
+}
+
+fn draw_holding_breath(edit sketch: Sketch, creature: Creature, posed: Pose, step: Step) {
+  props.draw_clock(edit sketch, 10 * step)
+  props.draw_silence_sign(edit sketch)
+  body.draw(edit sketch, creature, posed)
+  if step == 1 { marks.draw_gasp(edit sketch, posed.head) }
+  if step >= 3 { marks.draw_sweat(edit sketch, posed.head, step - 2) }
+  if step == 0 or step >= 4 { marks.draw_trembling(edit sketch, posed) }
 }
