@@ -11,7 +11,7 @@ pub type TailTip = tuft | heart | bobble
 pub data Looks { coat: Coat, ears: Ears, eyes: Eyes, tail_tip: TailTip, has_tooth: Bool }
 
 // One letter's stretch of body. `quirk` makes one ruffle lean a little differently from the next.
-pub data Part { feature: Feature, is_swollen: Bool, quirk: u64 }
+pub data Part { symbol: Char, feature: Feature, is_swollen: Bool, quirk: u64 }
 
 pub data Creature { looks: Looks, parts: List<Part>, tail_curls: Size }
 
@@ -31,7 +31,7 @@ fn looks_of(seed: u64) -> Looks {
 fn part_of(letter: Letter, position: Size, seed: u64) -> Part {
   place = splitmix.mix(splitmix.mix(seed) +% u64(position))
   quirk = splitmix.mix(place +% u64(Int(letter.symbol)))
-  Part { feature: letter.feature(), is_swollen: letter.is_capital, quirk }
+  Part { symbol: letter.symbol, feature: letter.feature(), is_swollen: letter.is_capital, quirk }
 }
 
 pub fn grow(letters: [Letter], seed: u64) -> Creature uses nothing {

@@ -1,8 +1,12 @@
 // A cartoonist's marks for what can't be seen: breath, strain and noise.
+import math { pi }
+import ./creature { Part }
 import ./geometry { Place }
+import ./lettering
 import ./pens { Pen }
 import ./pose { Pose }
-import ./sketch { Sketch }
+import ./runs { Run }
+import ./sketch { Sketch, jitter }
 
 const air: Pen = Pen { color: pens.blue, width: 4.5 }
 
@@ -27,5 +31,36 @@ pub fn draw_trembling(edit sketch: Sketch, posed: Pose) {
   for y in [-reach, -reach - 13] {
     shiver = middle.moved(0, y).curve([(-30, 3), (-18, -4), (-6, 2), (6, -5), (18, 2), (30, -2)])
     sketch.line(shiver, pens.detail.scaled(0.85))
+  }
+}
+
+// Rings of sound above and below the stretch that's going off.
+pub fn draw_ripples(edit sketch: Sketch, source: Place, scale: F64) {
+  pen = Pen { color: pens.orange, width: 6 }
+  for ring in 0..3 {
+    radius = 22 + 58 * scale + 14 * F64(ring)
+    sketch.line(source.arc(radius, radius, -pi / 2 - 0.45, -pi / 2 + 0.45), pen)
+    if ring < 2 {
+      sketch.line(source.arc(radius - 8, radius - 8, pi / 2 - 0.4, pi / 2 + 0.4), pen)
+    }
+  }
+}
+
+const letters_across = 18
+
+// Writes what has been heard so far across the top of the frame, with the `loud` letters in red.
+// When the line is full, its earliest letters scroll away.
+pub fn draw_growl(edit sketch: Sketch, parts: [Part], loud: Run, posed: Pose) {
+  slots = F64(min(parts.size, letters_across))
+  spacing = min(58, 530 / slots)
+  left = min(posed.spine.place(posed.distance_at(0)).origin.x, 565 - spacing * slots)
+  first = max(loud.end - letters_across, 0)
+  for slot, part in parts[first..loud.end] {
+    is_loud = first + slot >= loud.first
+    size = spacing / 8.5 * if is_loud { 1.25 } else { 1.0 }
+    baseline = Place.at(left + spacing * (F64(slot) + 0.5), 76 + 5 * (0.9 * F64(slot)).sin())
+    pen = Pen { color: if is_loud { pens.red } else { pens.violet }, width: 1.5 + size }
+    place = baseline.turned(0.14 * jitter(part.quirk, 2)).scaled(size)
+    lettering.write(edit sketch, "{part.symbol}", place, pen)
   }
 }

@@ -76,11 +76,12 @@ pub data Pose {
 
 // How a creature carries itself when it's on its feet.
 pub data Stance {
-  room: F64 = 420,   // the most that there is from the middle of the head to the rump
-  lift: F64 = 0,     // above its usual height
-  tilt: F64 = 0,     // of the head
-  slither: F64 = 0,  // the height of a small wave that runs along the body
-  phase: F64 = 0,    // of that wave, from 0 to 1
+  room: F64 = 420,    // the most that there is from the middle of the head to the rump
+  lift: F64 = 0,      // above its usual height
+  jolt: F64? = none,  // where the body jumps, from 0 at its first letter to 1 at its last
+  tilt: F64 = 0,      // of the head
+  slither: F64 = 0,   // the height of a small wave that runs along the body
+  phase: F64 = 0,     // of that wave, from 0 to 1
 }
 
 // The x of the head that puts a creature in the middle of its frame.
@@ -94,7 +95,14 @@ pub fn Build.stand(self, head_x: F64, stance: Stance, expression: Expression) ->
   points = arches.map(spot => {
     x = spot.x * squeeze
     wave = stance.slither * (x / 45 - 2 * pi * stance.phase).sin()
-    point(head_x + x, level + spot.y * squeeze + wave)
+    jump = stance.jolt.map(along => {
+      22
+        * (-((x - neck_length - (span - neck_length - rump_length(@scale)) * along) / 60).powi(
+          2
+        )).exp()
+    })
+
+    point(head_x + x, level + spot.y * squeeze + wave - (jump else 0))
   })
 
   head = Place.at(head_x, points[0].y - 24).turned(stance.tilt)
@@ -121,6 +129,11 @@ fn Build.arches(self, span: F64) -> List<Point> {
 // How far along the spine the trunk is, at a fraction of the way from its first letter to its last.
 pub fn Pose.distance_at(self, along: F64) -> F64 {
   neck_length + (@spine.length() - neck_length - rump_length(@build.scale)) * along
+}
+
+// How far down the trunk a run of letters is, from 0 to 1.
+pub fn middle_of(run: Run, letter_count: Size) -> F64 {
+  fraction(run.first + run.end, 2 * letter_count)
 }
 
 // The middle of one stretch of body.

@@ -7,6 +7,7 @@ import ./geometry { fraction }
 import ./marks
 import ./pose { Build, Pose, Stance }
 import ./props
+import ./runs { Run }
 import ./sketch { Sketch }
 import ./storyboard { Frame, Step, columns }
 
@@ -19,6 +20,8 @@ pub fn pose_in(frame: Frame, letter_count: Size) -> Pose {
     :peeking(step) => peeking(build, step)
     :tiptoeing(step) => tiptoeing(build, step)
     :holding_breath(step) => holding_breath(build, step)
+    :sounding(run) => sounding(build, run, pose.middle_of(run, letter_count))
+    :mortified(step) => mortified(build, step)
   }
 }
 
@@ -29,6 +32,8 @@ pub fn draw(edit sketch: Sketch, creature: Creature, frame: Frame) {
     :peeking(_) => draw_peeking(edit sketch, creature, posed)
     :tiptoeing(step) => draw_tiptoeing(edit sketch, creature, posed, step)
     :holding_breath(step) => draw_holding_breath(edit sketch, creature, posed, step)
+    :sounding(run) => draw_sounding(edit sketch, creature, posed, run)
+    :mortified(step) => draw_mortified(edit sketch, creature, posed, step)
   }
 }
 
@@ -115,4 +120,50 @@ fn draw_holding_breath(edit sketch: Sketch, creature: Creature, posed: Pose, ste
   if step == 1 { marks.draw_gasp(edit sketch, posed.head) }
   if step >= 3 { marks.draw_sweat(edit sketch, posed.head, step - 2) }
   if step == 0 or step >= 4 { marks.draw_trembling(edit sketch, posed) }
+}
+
+// The held breath drains away as the sound travels, and the eyes follow it down the body.
+fn sounding(build: Build, run: Run, along: F64) -> Pose {
+  expression = Expression {
+    lids: if along < 0.3 { :squeezed } else { :wide },
+    mouth: :gaping,
+    gaze: (1.4 * along, -0.4),
+    is_flushed: along < 0.6,
+    droop: -0.9 + 0.7 * along,
+  }
+
+  stance = Stance { jolt: along, lift: 6, slither: 4, phase: 1.5 * along, tilt: 0.2 * along - 0.1 }
+  standing = build.stand(build.centered_x(), stance, expression)
+  Pose { ..standing, sounding: run, swell: 1.1 - 0.1 * along, wag: -0.35 * along.powi(4) }
+}
+
+fn draw_sounding(edit sketch: Sketch, creature: Creature, posed: Pose, run: Run) {
+  source = posed.spine.place(posed.distance_at(pose.middle_of(run, creature.parts.size)))
+  marks.draw_ripples(edit sketch, source, posed.build.scale)
+  body.draw(edit sketch, creature, posed)
+  marks.draw_growl(edit sketch, creature.parts, run, posed)
+}
+
+table embarrassment(step: Step) -> Expression {
+  0    => Expression { lids: :wide, mouth: :gaping, is_flushed: true, droop: -1 }
+  1    => Expression { lids: :wide, mouth: :pursed, gaze: (0.5, -1.4), droop: -0.8 }
+  2    => Expression { mouth: :wobbly, gaze: (-1, 0), droop: -0.2 }
+  3    => Expression { mouth: :wobbly, gaze: (1, 0), droop: 0.3 }
+  4    => Expression { lids: :squeezed, mouth: :wobbly, is_flushed: true, droop: 0.7 }
+  else => Expression { mouth: :wobbly, gaze: (-0.4, 1), is_flushed: true, droop: 1.1 }
+}
+
+fn mortified(build: Build, step: Step) -> Pose {
+  sunk = fraction(step, columns - 1)
+  stance = Stance { lift: -20 * sunk, tilt: -0.18 * sunk }
+  standing = build.stand(build.centered_x(), stance, embarrassment(step))
+  Pose { ..standing, swell: 1 - 0.1 * sunk, wag: 0.2 * sunk }
+}
+
+// The whole growl hangs in the air.
+fn draw_mortified(edit sketch: Sketch, creature: Creature, posed: Pose, step: Step) {
+  body.draw(edit sketch, creature, posed)
+  count = creature.parts.size
+  marks.draw_growl(edit sketch, creature.parts, Run { first: count, end: count }, posed)
+  if step >= 3 { marks.draw_sweat(edit sketch, posed.head, 1) }
 }

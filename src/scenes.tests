@@ -13,7 +13,7 @@ fn picture(growler: Creature, frame: Frame, wobble: u64) -> Canvas {
 // pixels is just as it would be with nothing else in the picture.
 fn check_face_shows(typed: Str, seed: u64) {
   growler = creature.grow(spelling.read(typed), seed)
-  for frame in storyboard.frames() {
+  for frame in storyboard.frames(growler.parts.size) {
     posed = pose_in(frame, growler.parts.size)
     var alone = Sketch.new(width, height, seed)
     face.draw(edit alone, posed.head, growler.looks, posed.expression)
@@ -60,5 +60,19 @@ test "on tiptoe it stands taller, and no two frames have the same stride" {
   for at, stride in strides {
     expect stride.head.origin.y < at_ease.head.origin.y - 10
     expect strides[..at].all(earlier => earlier.legs != stride.legs)
+  }
+}
+
+test "the letter that's going off is the one that bulges" {
+  at = each(0..5)
+  growler = creature.grow(spelling.read("eeeee"), 1)
+  frame = Frame.sounding(Run { first: at, end: at + 1 })
+  scene = picture(growler, frame, 1)
+  for stretch in 0..5 {
+    // The dark outline is 32 to 36 above the spine on a quiet stretch, and further on a bulge.
+    place = pose_in(frame, 5).stretch(stretch)
+    outline = List.filled_by(13, y => place.point(0, -41 - F64(y)))
+    is_bulging = outline.any(spot => scene.color_at(whole(spot.x), whole(spot.y)).red < 110)
+    expect is_bulging == (stretch == at)
   }
 }

@@ -11,7 +11,7 @@ import ./storyboard { Frame, columns }
 pub fn render(letters: [Letter], seed: u64) -> List<u8> uses nothing {
   growler = creature.grow(letters, seed)
   var pictures = List<Canvas>()
-  for number, frame in storyboard.frames() {
+  for number, frame in storyboard.frames(letters.size) {
     // Each frame wobbles in its own way, as if it had been drawn again by hand.
     pictures.push(draw_frame(growler, frame, splitmix.mix(seed) +% u64(number)))
   }

@@ -1,12 +1,26 @@
 // Which frames a sheet has, in reading order.
+import ./runs { Run }
 
 pub const columns = 6
 
-pub type Step = Int where 0 <= it < columns
-pub type Frame = peeking(Step) | tiptoeing(Step) | holding_breath(Step)
+// The growl takes up to five rows, whose last frame is always left for the embarrassment.
+const max_sounding_frames = 29
 
-pub fn frames() -> List<Frame> {
-  row(step => :peeking(step)) + row(step => :tiptoeing(step)) + row(step => :holding_breath(step))
+pub type Step = Int where 0 <= it < columns
+
+pub type Frame =
+  | peeking(Step)
+  | tiptoeing(Step)
+  | holding_breath(Step)
+  | sounding(Run)
+  | mortified(Step)
+
+pub fn frames(letter_count: Size) -> List<Frame> {
+  var story = row(step => :peeking(step)) + row(step => :tiptoeing(step))
+  story += row(step => :holding_breath(step))
+  story += runs.split(letter_count, max_sounding_frames).map(run => Frame.sounding(run))
+  story += row(step => :mortified(step))[story.size % columns..]
+  story
 }
 
 fn row(frame_at: fn(Step) -> Frame) -> List<Frame> {
