@@ -5,6 +5,7 @@ import ./canvas { Color }
 import ./creature { Creature, Part }
 import ./face
 import ./geometry { Place, Point, fraction, heading, point }
+import ./marks
 import ./pens { Pen }
 import ./pose { Pose, floor_y, girth }
 import ./runs
@@ -27,8 +28,6 @@ pub fn draw_from_neck(edit sketch: Sketch, creature: Creature, pose: Pose) {
   stretches = lay_out(creature, pose)
 
   draw_legs(edit sketch, pose, coat)
-  rump = pose.spine.place(pose.spine.length() - 3)
-  draw_tail(edit sketch, rump.turned(pose.wag), creature)
 
   var outlines: List<List<Point>> = [trunk(stretches, pose)]
   for stretch in stretches {
@@ -45,6 +44,9 @@ pub fn draw_from_neck(edit sketch: Sketch, creature: Creature, pose: Pose) {
   for stretch in reverse stretches {
     trimmings.draw_over(edit sketch, stretch.part, stretch.place, fine_pen)
   }
+
+  rump = pose.spine.place(pose.spine.length() - 3)
+  draw_tail(edit sketch, rump.turned(pose.wag), creature)
 }
 
 fn draw_belly(edit sketch: Sketch, place: Place, coat: Color, pen: Pen) {
@@ -119,6 +121,12 @@ fn draw_legs(edit sketch: Sketch, pose: Pose, coat: Color) {
   }
 }
 
+pub fn draw_paw(edit sketch: Sketch, shoulder: Point, paw: Point, creature: Creature) {
+  sketch.line(geometry.smooth([shoulder, shoulder.mix(paw, 0.5) + point(6, 8), paw]), pens.outline)
+  coat = face.coat_color(creature.looks.coat)
+  sketch.shape(Place.at(paw.x, paw.y).circle(0, 0, 9), coat, pens.detail.scaled(1.2))
+}
+
 // For half of the stride the toe slides back along the floor, and then the knee comes up high.
 fn draw_tiptoe(edit sketch: Sketch, hip: Point, stride: F64, coat: Color) {
   lift = max(stride.sin(), 0)
@@ -132,7 +140,7 @@ fn draw_tiptoe(edit sketch: Sketch, hip: Point, stride: F64, coat: Color) {
 // The tail grows from (0, 0), away along x and then up.
 fn draw_tail(edit sketch: Sketch, root: Place, creature: Creature) {
   line = if creature.tail_curls == 0 {
-    root.curve([(-6, 0), (18, -3), (34, -18), (40, -42)])
+    root.curve([(0, 0), (18, -3), (34, -18), (40, -42)])
   } else {
     root.path(spiral(creature.tail_curls))
   }
@@ -144,7 +152,7 @@ fn draw_tail(edit sketch: Sketch, root: Place, creature: Creature) {
   tip = Place.at(end.x, end.y).turned(toward.y.atan2(toward.x) + pi / 2).scaled(size)
   outline = match creature.looks.tail_tip {
     :tuft => tip.curve([(0, 3), (-12, -8), (-9, -20), (0, -32), (1, -31), (12, -12), (0, 3)])
-    :heart => heart(tip.moved(0, -12))
+    :heart => marks.heart(tip.moved(0, -12))
     :bobble => tip.circle(0, -9, 12)
   }
 
@@ -159,9 +167,4 @@ fn spiral(curls: Int) -> List<(F64, F64)> {
     spot = heading(1.9 - tau * turns * t) * (46 - 38 * t)
     (10 + spot.x, spot.y - 43)
   })
-}
-
-pub fn heart(place: Place) -> List<Point> {
-  place.curve([(0, 14), (-15, -3), (-9, -13), (0, -6)])
-    + place.curve([(0, -6), (9, -13), (15, -3), (0, 14)])
 }

@@ -1,7 +1,7 @@
 // A cartoonist's marks for what can't be seen: breath, strain and noise.
 import math { pi }
 import ./creature { Part }
-import ./geometry { Place }
+import ./geometry { Place, Point }
 import ./lettering
 import ./pens { Pen }
 import ./pose { Pose }
@@ -63,4 +63,13 @@ pub fn draw_growl(edit sketch: Sketch, parts: [Part], loud: Run, posed: Pose) {
     place = baseline.turned(0.14 * jitter(part.quirk, 2)).scaled(size)
     lettering.write(edit sketch, "{part.symbol}", place, pen)
   }
+}
+
+pub fn heart(place: Place) -> List<Point> {
+  place.curve([(0, 14), (-15, -3), (-9, -13), (0, -6)])
+    + place.curve([(0, -6), (9, -13), (15, -3), (0, 14)])
+}
+
+pub fn draw_heart(edit sketch: Sketch, place: Place) {
+  sketch.shape(heart(place.turned(-0.3).scaled(1.7)), pens.red, pens.detail.scaled(1.2))
 }

@@ -16,6 +16,8 @@ pub const blue: Color = rgb(0x72aaf5)
 pub const violet: Color = rgb(0xb68cee)
 pub const brown: Color = rgb(0xb98058)
 pub const tan: Color = rgb(0xf0c688)
+pub const biscuit: Color = rgb(0xf8c868)
+pub const school_blue: Color = rgb(0x8496e0)
 pub const gray: Color = rgb(0xc6c8d4)
 
 pub const outline: Pen = Pen { color: plum, width: 5.5 }

@@ -76,12 +76,13 @@ pub data Pose {
 
 // How a creature carries itself when it's on its feet.
 pub data Stance {
-  room: F64 = 420,    // the most that there is from the middle of the head to the rump
-  lift: F64 = 0,      // above its usual height
-  jolt: F64? = none,  // where the body jumps, from 0 at its first letter to 1 at its last
-  tilt: F64 = 0,      // of the head
-  slither: F64 = 0,   // the height of a small wave that runs along the body
-  phase: F64 = 0,     // of that wave, from 0 to 1
+  room: F64 = 420,           // the most that there is from the middle of the head to the rump
+  lift: F64 = 0,             // above its usual height
+  jolt: F64? = none,         // where the body jumps, from 0 at its first letter to 1 at its last
+  is_hunched: Bool = false,  // whether a single arch may be as steep as an inchworm's
+  tilt: F64 = 0,             // of the head
+  slither: F64 = 0,          // the height of a small wave that runs along the body
+  phase: F64 = 0,            // of that wave, from 0 to 1
 }
 
 // The x of the head that puts a creature in the middle of its frame.
@@ -89,7 +90,7 @@ pub fn Build.centered_x(self) -> F64 { 310 - min(@length, Stance {}.room) / 2 }
 
 pub fn Build.stand(self, head_x: F64, stance: Stance, expression: Expression) -> Pose {
   span = min(@length, stance.room)
-  arches = @arches(span)
+  arches = @arches(span, stance.is_hunched)
   squeeze = span / arches[arches.size - 1].x
   level = floor_y - girth * @scale - 42 - stance.lift
   points = arches.map(spot => {
@@ -112,8 +113,8 @@ pub fn Build.stand(self, head_x: F64, stance: Stance, expression: Expression) ->
 // A line from (0, 0) that meanders as a river does, which gives round arches and round dips. They
 // take up what they can of the length that doesn't fit in the span, and the body bunches for the
 // rest.
-fn Build.arches(self, span: F64) -> List<Point> {
-  steepest = if @humps == 1 { 0.65 } else { 1.35 }
+fn Build.arches(self, span: F64, is_hunched: Bool) -> List<Point> {
+  steepest = if @humps > 1 { 1.35 } else if is_hunched { min(@length / 460, 1.3) } else { 0.65 }
   steepness = (2.2 * (1 - span / @length).sqrt()).clamp(0.2, steepest)
   var line: List<Point> = [point(0, 0)]
   for step in 0..160 {

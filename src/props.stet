@@ -1,6 +1,6 @@
 // The things in the exam hall.
 import math { tau }
-import ./canvas { Color, rgb }
+import ./canvas { rgb }
 import ./geometry { Place }
 import ./lettering
 import ./pens { Pen }
@@ -8,7 +8,6 @@ import ./pose { floor_y }
 import ./sketch { Sketch }
 
 const page: Place = Place.at(0, 0)
-const school_blue: Color = rgb(0x8496e0)
 
 pub fn draw_floor(edit sketch: Sketch) {
   pen = Pen { color: pens.tan, width: 9 }
@@ -42,7 +41,7 @@ pub fn draw_sweater(edit sketch: Sketch, lift: F64) {
     + page.curve([(505, floor_y), (506, 230), (496, 110), (470, 66), (436, 50)])
     + page.curve([(364, 50), (322, 64), (292, 110), (278 - 0.1 * lift, floor_y - lift - 20)])
 
-  sketch.shape(body, school_blue)
+  sketch.shape(body, pens.school_blue)
 
   // The hem is ribbed, with a stripe in the school's other color.
   sketch.line(hem.map(spot => spot + geometry.point(0, -24)), pens.detail)
@@ -70,7 +69,7 @@ fn draw_sleeve(edit sketch: Sketch, shoulder: Place, length: F64) {
     + shoulder.curve([(38, length), (46, length / 2), (46, 24)])
 
   sketch.clear([arm])
-  sketch.color_in([arm], school_blue, 12)
+  sketch.color_in([arm], pens.school_blue, 12)
   sketch.line(arm, pens.outline)
   sketch.shape(
     cuff.path([(-18, 0), (18, 0), (16, 22), (-16, 22)]),

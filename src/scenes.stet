@@ -3,9 +3,10 @@ import math { tau }
 import ./body
 import ./creature { Creature }
 import ./face { Expression }
-import ./geometry { fraction }
+import ./geometry { Place, fraction }
+import ./kindness
 import ./marks
-import ./pose { Build, Pose, Stance }
+import ./pose { Build, Pose, Stance, floor_y }
 import ./props
 import ./runs { Run }
 import ./sketch { Sketch }
@@ -22,6 +23,7 @@ pub fn pose_in(frame: Frame, letter_count: Size) -> Pose {
     :holding_breath(step) => holding_breath(build, step)
     :sounding(run) => sounding(build, run, pose.middle_of(run, letter_count))
     :mortified(step) => mortified(build, step)
+    :comforted(step) => comforted(build, step)
   }
 }
 
@@ -34,6 +36,7 @@ pub fn draw(edit sketch: Sketch, creature: Creature, frame: Frame) {
     :holding_breath(step) => draw_holding_breath(edit sketch, creature, posed, step)
     :sounding(run) => draw_sounding(edit sketch, creature, posed, run)
     :mortified(step) => draw_mortified(edit sketch, creature, posed, step)
+    :comforted(step) => draw_eating(edit sketch, creature, posed, step)
   }
 }
 
@@ -166,4 +169,48 @@ fn draw_mortified(edit sketch: Sketch, creature: Creature, posed: Pose, step: St
   count = creature.parts.size
   marks.draw_growl(edit sketch, creature.parts, Run { first: count, end: count }, posed)
   if step >= 3 { marks.draw_sweat(edit sketch, posed.head, 1) }
+}
+
+table comfort(step: Step) -> Expression {
+  0    => Expression { mouth: :wobbly, gaze: (-0.3, 1), droop: 1.1 }
+  1    => Expression { lids: :wide, mouth: :pursed, gaze: (-1.3, 0.8), droop: -0.7 }
+  2    => Expression { mouth: :gaping, gaze: (-0.8, 0.8), is_worried: false, droop: -0.4 }
+  else => Expression { lids: :happy, mouth: :chewing, is_worried: false, puff: 0.35 }
+}
+
+fn comforted(build: Build, step: Step) -> Pose {
+  stance = Stance {
+    room: 280,
+    is_hunched: true,
+    lift: if step == 0 { -18.0 } else { 0.0 },
+    tilt: if step == 3 { 0.12 } else { -0.12 },
+  }
+
+  Pose {
+    ..build.stand(if step < 2 { 255.0 } else { 240.0 }, stance, comfort(step)),
+    wag: if step == 3 { -0.4 } else { 0.0 },
+  }
+}
+
+fn draw_eating(edit sketch: Sketch, creature: Creature, posed: Pose, step: Step) {
+  body.draw(edit sketch, creature, posed)
+  if step < 2 {
+    biscuit = Place.at(100 + 52 * F64(step), floor_y - 24)
+    kindness.draw_biscuit(edit sketch, biscuit, false)
+    kindness.draw_hand(edit sketch, biscuit.moved(-14, -22))
+    return
+  }
+
+  // The hand slips away, and the creature holds the biscuit up in a paw.
+  if step == 2 {
+    kindness.draw_hand(edit sketch, Place.at(112, 215).turned(-0.1))
+  }
+
+  biscuit = posed.head.moved(-62, 60).turned(0.35).scaled(if step == 2 { 1.0 } else { 0.8 })
+  kindness.draw_biscuit(edit sketch, biscuit, step > 2)
+  body.draw_paw(edit sketch, posed.head.point(4, 52), biscuit.point(22, 18), creature)
+  if step > 2 {
+    kindness.draw_crumbs(edit sketch, Place.at(150, floor_y))
+    marks.draw_heart(edit sketch, posed.head.moved(-104, -66))
+  }
 }

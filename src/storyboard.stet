@@ -14,13 +14,14 @@ pub type Frame =
   | holding_breath(Step)
   | sounding(Run)
   | mortified(Step)
+  | comforted(Step)
 
 pub fn frames(letter_count: Size) -> List<Frame> {
   var story = row(step => :peeking(step)) + row(step => :tiptoeing(step))
   story += row(step => :holding_breath(step))
   story += runs.split(letter_count, max_sounding_frames).map(run => Frame.sounding(run))
   story += row(step => :mortified(step))[story.size % columns..]
-  story
+  story + row(step => :comforted(step))
 }
 
 fn row(frame_at: fn(Step) -> Frame) -> List<Frame> {

@@ -21,3 +21,8 @@ test "the rows are full, and the growl always ends in embarrassment" {
   story = frames(each(1..40))
   expect story.size % 6 == 0 and story.has(:mortified(5))
 }
+
+test "the last row is the biscuit's" {
+  expect frames(each(1, 5, 6, 1000)).last_items(6)
+    == List.filled_by(6, step => Frame.comforted(step))
+}
