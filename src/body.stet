@@ -45,8 +45,10 @@ pub fn draw_from_neck(edit sketch: Sketch, creature: Creature, pose: Pose) {
     trimmings.draw_over(edit sketch, stretch.part, stretch.place, fine_pen)
   }
 
-  rump = pose.spine.place(pose.spine.length() - 3)
-  draw_tail(edit sketch, rump.turned(pose.wag), creature)
+  // The tail always rises, even from the upside-down rump of a creature that's curled up.
+  rump = pose.spine.place(pose.spine.length() - 3).origin
+  side = if pose.spine.place(pose.spine.length()).across.x < -0.5 { -1.0 } else { 1.0 }
+  draw_tail(edit sketch, Place.at(rump.x, rump.y).stretched(side, 1).turned(pose.wag), creature)
 }
 
 fn draw_belly(edit sketch: Sketch, place: Place, coat: Color, pen: Pen) {
@@ -105,7 +107,7 @@ fn trunk(stretches: [Stretch], pose: Pose) -> List<Point> {
 
 // There's a pair of legs at each end, and one more wherever the body comes down between humps.
 fn draw_legs(edit sketch: Sketch, pose: Pose, coat: Color) {
-  if pose.legs == :tucked { return }
+  if pose.legs == :curled { return }
   for pair in 0..=pose.build.humps {
     distance = if pair == 0 { 32.0 } else { pose.distance_at(fraction(pair, pose.build.humps)) }
     for side in 0..2 {

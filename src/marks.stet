@@ -73,3 +73,10 @@ pub fn heart(place: Place) -> List<Point> {
 pub fn draw_heart(edit sketch: Sketch, place: Place) {
   sketch.shape(heart(place.turned(-0.3).scaled(1.7)), pens.red, pens.detail.scaled(1.2))
 }
+
+pub fn draw_snores(edit sketch: Sketch, head: Place) {
+  for (x, y, size) in [(-62.0, -112.0, 4.5), (-34, -144, 6), (6, -176, 8)] {
+    snore = Place.at(head.origin.x + x, head.origin.y + y).turned(-0.2).scaled(size)
+    lettering.write(edit sketch, "z", snore, air.scaled(1.2))
+  }
+}

@@ -61,7 +61,7 @@ pub fn Spine.place(self, distance: F64) -> Place {
   Place { origin, across, down: across.perpendicular() }
 }
 
-pub type Legs = standing | tiptoeing(F64) | tucked  // A stride's phase runs from 0 to 1.
+pub type Legs = standing | tiptoeing(F64) | curled  // A stride's phase runs from 0 to 1.
 
 pub data Pose {
   build: Build,
@@ -125,6 +125,21 @@ fn Build.arches(self, span: F64, is_hunched: Bool) -> List<Point> {
   }
 
   line
+}
+
+// The body runs up from the head and around an oval, until the tail is back beside the face.
+pub fn Build.curl_up(self, bed: Point, expression: Expression) -> Pose {
+  radius_y = min(30 + @length / 18, 60)
+  radius_x = (@length / 2.7 - radius_y + 14).clamp(70, 150)
+  sweep = min(2 * @length / (radius_x + radius_y), 1.5 * pi)
+  ring = Place.at(bed.x + 14, bed.y - radius_y)
+  points = List.filled_by(161, step => {
+    turn = geometry.heading(0.88 * pi + sweep * fraction(step, 160))
+    ring.point(radius_x * turn.x, radius_y * turn.y)
+  })
+
+  head = Place.at(points[0].x - 4, points[0].y - 8).turned(-0.22)
+  Pose { build: self, spine: Spine.new(points), head, expression, legs: :curled }
 }
 
 // How far along the spine the trunk is, at a fraction of the way from its first letter to its last.

@@ -16,3 +16,10 @@ test "however long the growl, its stretches run from left to right inside the fr
     left = middle.x
   }
 }
+
+test "curled up, it fits in the pencil case, with its rump turned back toward its head" {
+  curled = Build(each(4, 5, 11, 28, 60)).curl_up(point(300, 290), Expression {})
+  box = geometry.bounds([curled.spine.points])
+  expect 120 < box.low.x and box.high.x < 500 and 120 < box.low.y and box.high.y <= 290
+  expect curled.spine.place(curled.spine.length()).across.x < -0.5
+}

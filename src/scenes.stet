@@ -3,7 +3,7 @@ import math { tau }
 import ./body
 import ./creature { Creature }
 import ./face { Expression }
-import ./geometry { Place, fraction }
+import ./geometry { Place, fraction, point }
 import ./kindness
 import ./marks
 import ./pose { Build, Pose, Stance, floor_y }
@@ -36,7 +36,8 @@ pub fn draw(edit sketch: Sketch, creature: Creature, frame: Frame) {
     :holding_breath(step) => draw_holding_breath(edit sketch, creature, posed, step)
     :sounding(run) => draw_sounding(edit sketch, creature, posed, run)
     :mortified(step) => draw_mortified(edit sketch, creature, posed, step)
-    :comforted(step) => draw_eating(edit sketch, creature, posed, step)
+    :comforted(step) if step < 4 => draw_eating(edit sketch, creature, posed, step)
+    :comforted(step) => draw_bedtime(edit sketch, creature, posed, step)
   }
 }
 
@@ -175,20 +176,25 @@ table comfort(step: Step) -> Expression {
   0    => Expression { mouth: :wobbly, gaze: (-0.3, 1), droop: 1.1 }
   1    => Expression { lids: :wide, mouth: :pursed, gaze: (-1.3, 0.8), droop: -0.7 }
   2    => Expression { mouth: :gaping, gaze: (-0.8, 0.8), is_worried: false, droop: -0.4 }
-  else => Expression { lids: :happy, mouth: :chewing, is_worried: false, puff: 0.35 }
+  3    => Expression { lids: :happy, mouth: :chewing, is_worried: false, puff: 0.35 }
+  4    => Expression { lids: :asleep, mouth: :gaping, is_worried: false, droop: 0.3 }
+  else => Expression { lids: :asleep, is_worried: false, droop: 0.6 }
 }
 
 fn comforted(build: Build, step: Step) -> Pose {
-  stance = Stance {
-    room: 280,
-    is_hunched: true,
-    lift: if step == 0 { -18.0 } else { 0.0 },
-    tilt: if step == 3 { 0.12 } else { -0.12 },
-  }
-
-  Pose {
-    ..build.stand(if step < 2 { 255.0 } else { 240.0 }, stance, comfort(step)),
-    wag: if step == 3 { -0.4 } else { 0.0 },
+  expression = comfort(step)
+  hunched = Stance { room: 268, is_hunched: true, tilt: -0.12 }
+  match step {
+    0 => build.stand(255, Stance { ..hunched, lift: -18 }, expression)
+    1 => build.stand(255, hunched, expression)
+    2 => build.stand(240, hunched, expression)
+    3 => Pose { ..build.stand(240, Stance { ..hunched, tilt: 0.12 }, expression), wag: -0.25 }
+    4 => build.stand(
+      310 - min(build.length, 340) / 2,
+      Stance { room: 340, lift: 34, tilt: 0.2 },
+      expression,
+    )
+    else => build.curl_up(point(300, 290), expression)
   }
 }
 
@@ -213,4 +219,11 @@ fn draw_eating(edit sketch: Sketch, creature: Creature, posed: Pose, step: Step)
     kindness.draw_crumbs(edit sketch, Place.at(150, floor_y))
     marks.draw_heart(edit sketch, posed.head.moved(-104, -66))
   }
+}
+
+fn draw_bedtime(edit sketch: Sketch, creature: Creature, posed: Pose, step: Step) {
+  kindness.draw_pencil_case_inside(edit sketch)
+  body.draw(edit sketch, creature, posed)
+  kindness.draw_pencil_case_front(edit sketch)
+  if step == 5 { marks.draw_snores(edit sketch, posed.head) }
 }
