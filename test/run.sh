@@ -16,3 +16,14 @@ expect_whole_ppm() {
 "$PROGRAM" grrrp --out saved.ppm
 expect_whole_ppm saved.ppm
 cmp printed.ppm saved.ppm
+
+# Linux allows one argument up to 128 KB. A growl that long still gets a whole sheet.
+longest=$(yes 'grrRRoOwl?' | tr -d '\n' | head -c 131000)
+"$PROGRAM" "$longest" --out longest.ppm
+expect_whole_ppm longest.ppm
+
+# So do a spelling that isn't UTF-8, and one that starts with a dash.
+"$PROGRAM" "$(printf 'gr\377p')" --out odd.ppm
+expect_whole_ppm odd.ppm
+"$PROGRAM" --out dash.ppm -- -grr
+expect_whole_ppm dash.ppm
