@@ -17,6 +17,15 @@ pub type Frame =
   | comforted(Step)
 
 pub fn frames(letter_count: Size) -> List<Frame> {
+  claim result.size % 6 == 0
+
+  // After the first three rows, each run of letters goes off in turn, and none goes off again.
+  claim result.size > 18 + min(letter_count, 29)
+  claim every at, run in runs.split(letter_count, 29) { result[18 + at] == :sounding(run) }
+  claim every at, frame in result {
+    (frame is :sounding(_)) == (18 <= at < 18 + min(letter_count, 29))
+  }
+
   var story = row(step => :peeking(step)) + row(step => :tiptoeing(step))
   story += row(step => :holding_breath(step))
   story += runs.split(letter_count, max_sounding_frames).map(run => Frame.sounding(run))
