@@ -46,7 +46,7 @@ const skull: List<(F64, F64)> = [
 pub fn draw(edit sketch: Sketch, head: Place, looks: Looks, expression: Expression) {
   coat = coat_color(looks.coat)
   for side in [-1.0, 1.0] {
-    root = head.stretched(side, 1).moved(30, -36).turned(0.4 + 0.55 * expression.droop)
+    root = head.stretched(side, 1).moved(30, -36).turned(0.37 + 0.5 * expression.droop)
     draw_ear(edit sketch, root, looks)
   }
 
@@ -88,8 +88,8 @@ fn draw_ear(edit sketch: Sketch, root: Place, looks: Looks) {
       sketch.patch(root.oval(1, -15, 7, 13), pens.pink, 7)
     }
     :long => {
-      sketch.shape(root.blob([(-8, 8), (-16, -30), (-3, -64), (14, -34), (8, 8)]), coat)
-      sketch.patch(root.oval(-1, -28, 5, 20), pens.pink, 6)
+      sketch.shape(root.blob([(-8, 8), (-16, -28), (-5, -60), (13, -32), (8, 8)]), coat)
+      sketch.patch(root.oval(-2, -26, 5, 19), pens.pink, 6)
     }
     :feelers => {
       sketch.line(root.curve([(-6, 2), (-10, -22), (0, -42)]), pens.outline)

@@ -159,7 +159,7 @@ table embarrassment(step: Step) -> Expression {
 
 fn mortified(build: Build, step: Step) -> Pose {
   sunk = fraction(step, columns - 1)
-  stance = Stance { lift: -20 * sunk, tilt: -0.18 * sunk }
+  stance = Stance { lift: -20 * sunk, tilt: -0.08 * sunk }
   standing = build.stand(build.centered_x(), stance, embarrassment(step))
   Pose { ..standing, swell: 1 - 0.1 * sunk, wag: 0.2 * sunk }
 }

@@ -118,6 +118,10 @@ test "no part of the creature is cut off by the edge of its frame" {
   set_time_limit(120s)
   (typed, seed) = each(
     ("WWWWW", 6),
+    // These seeds have the ears that reach furthest: feelers, long ones and pointed ones.
+    ("eeeeeeee", 1),
+    ("eeeeeeee", 6),
+    ("eeeeeeee", 8),
     ("GWFWBWU", 2),
     ("WWWWWWWWWW?", 9),
     ("UUUUUUUUUUUUUY", 6),
