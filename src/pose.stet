@@ -93,17 +93,13 @@ pub fn Build.stand(self, head_x: F64, stance: Stance, expression: Expression) ->
   arches = @arches(span, stance.is_hunched)
   squeeze = span / arches[arches.size - 1].x
   level = floor_y - girth * @scale - 42 - stance.lift
+  trunk_span = span - neck_length - rump_length(@scale)
+  jolt_x = stance.jolt.map(along => neck_length + trunk_span * along)
   points = arches.map(spot => {
     x = spot.x * squeeze
     wave = stance.slither * (x / 45 - 2 * pi * stance.phase).sin()
-    jump = stance.jolt.map(along => {
-      22
-        * (-((x - neck_length - (span - neck_length - rump_length(@scale)) * along) / 60).powi(
-          2
-        )).exp()
-    })
-
-    point(head_x + x, level + spot.y * squeeze + wave - (jump else 0))
+    jump = if jolt_x is some(peak) { 22 * (-((x - peak) / 60).powi(2)).exp() } else { 0.0 }
+    point(head_x + x, level + spot.y * squeeze + wave - jump)
   })
 
   head = Place.at(head_x, points[0].y - 24).turned(stance.tilt)
