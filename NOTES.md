@@ -15,3 +15,12 @@
 5. The sound goes down the body from head to tail, and no letter is skipped or sounded twice.
 6. Ink is darker where strokes overlap, and the coloring misses the edges.
 7. What I get is a whole PPM picture, or a message that says why not.
+
+## Other rules
+- A letter is a character as a person sees it. Accents are ignored, so ö is an o.
+- Adding or removing a letter may resize the whole body. Swapping one for another never does.
+- Besides its part, a letter owns its handwritten copy above the growl. A question mark, wherever
+  it's typed, also owns the tail's curl, and each further one winds it tighter.
+- The handwriting shows the last 18 letters heard, with a squiggle for any that it has no glyph for.
+- An empty spelling is refused, with exit code 2. So is printing the sheet to a terminal.
+- `--out` replaces its file, all or nothing. If the output can't be written, the exit code is 1.
