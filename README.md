@@ -39,14 +39,14 @@ stretch of body, which shows one of them.
 ## What's proved, and what's tested
 Proved, for every spelling and seed:
 - The anatomy has one part for each letter. A part is a ruffle just when its letter is an r, a belly
-  just when it's an o, and swollen just when it was read as a capital. The tail has as many curls
-  as there are question marks.
+  just when it's an o, and swollen just when it was read as a capital. The tail's count of curls
+  is the number of question marks.
 - In the anatomy, a letter's part doesn't depend on any other letter, and the face, ears, coat and
   tail tip depend on none.
 - The list of frames fills its rows, and sounds every letter once, from first to last. Up to 29
   letters each get a frame of their own.
-- Ink never lightens a pixel's red, green or blue, and darkens each one that it absorbs, unless
-  that's already zero.
+- The formula that lays ink on a pixel never lightens its red, green or blue, and darkens each one
+  that the ink absorbs, unless that's already zero.
 
 The compiler also checks that making a sheet reads no clock, file or other outside thing, so the
 same spelling and seed give the same sheet.
