@@ -26,6 +26,17 @@ pub fn frames(letter_count: Size) -> List<Frame> {
     (frame is :sounding(_)) == (18 <= at < 18 + min(letter_count, 29))
   }
 
+  // It peeks, tiptoes and holds its breath first, is mortified after the growl, and is fed last.
+  claim every step in 0..6 {
+    result[step] == :peeking(step)
+      and result[6 + step] == :tiptoeing(step)
+      and result[12 + step] == :holding_breath(step)
+      and result[result.size - 6 + step] == :comforted(step)
+  }
+
+  claim result.size == 30 + min(letter_count, 29) / 6 * 6
+  claim every at in 18 + min(letter_count, 29)..result.size - 6 { result[at] == :mortified(at % 6) }
+
   var story = row(step => :peeking(step)) + row(step => :tiptoeing(step))
   story += row(step => :holding_breath(step))
   story += runs.split(letter_count, max_sounding_frames).map(run => Frame.sounding(run))
