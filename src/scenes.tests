@@ -1,6 +1,7 @@
-import ./canvas { Canvas }
+import ./canvas { Canvas, Color, rgb }
 import ./geometry { Point, whole }
-import ./helpers { differences }
+import ./helpers { differences, middle, painted }
+import ./pens
 import ./spelling
 import ./storyboard
 
@@ -139,4 +140,109 @@ test "no part of the creature is cut off by the edge of its frame" {
     )
     expect (frame, cut is none) == (frame, true)
   }
+}
+
+// A lilac creature with nothing but freckles, so that it has none of the colors of the props.
+fn plain(letter_count: Size) -> Creature {
+  creature.grow(spelling.read("e".repeat(letter_count)), 1)
+}
+
+const lilac: Color = face.coat_color(:lilac)
+const lining: Color = rgb(0xe6e4ee)
+const skin: Color = rgb(0xeeb48c)
+
+test "it peeks from under a sweater, which covers its back" {
+  count = each(1, 9, 60)
+  row = List.filled_by(6, step => picture(plain(count), :peeking(step), 1))
+  for step, scene in row {
+    expect painted(scene, pens.school_blue).size > 20_000
+
+    // Here the hem is down on the floor, so a body that shows is on top of the sweater.
+    expect not painted(scene, lilac).any(spot => 445 < spot.x < 495)
+    expect painted(scene, pens.school_blue).count(spot => 445 < spot.x < 495 and spot.y > 280)
+      > 1000
+    expect pose_in(:peeking(step), count).head.origin.x <= 300
+  }
+
+  // It ends up further out than it began.
+  expect middle(painted(row[5], lilac)).x < middle(painted(row[0], lilac)).x - 50
+}
+
+test "it tiptoes between desk legs, and one desk goes by in the row" {
+  (count, step) = (each(1, 9, 60), each(0..6))
+  scene = picture(plain(count), :tiptoeing(step), 1)
+  expect painted(scene, pens.tan).count(spot => spot.y < 50) > 6000
+
+  // A near leg comes down from the desk to the floor, and only the head may be in front of it.
+  near_x = 296 + 65 * F64(step) - if step < 3 { 0.0 } else { 390.0 }
+  head = pose_in(:tiptoeing(step), count).head.origin
+  steel = painted(scene, pens.gray)
+  for y in 60..340 by 20 {
+    middle_of_leg = point(near_x, F64(y + 10))
+    if (middle_of_leg - head).length() < 115 { continue }
+    expect steel.count(spot => (spot - middle_of_leg).length() < 10) > 60
+  }
+
+  // The far legs stand behind the creature.
+  far = steel.filter(spot => [0.0, 390].all(desk => (spot.x - near_x - desk).abs() > 20))
+  expect far.count(spot => 120 < spot.y) > 1000
+}
+
+test "it holds its breath, and so blows up, under the clock and the sign" {
+  count = each(1, 9, 60)
+  row = List.filled_by(6, step => picture(plain(count), :holding_breath(step), 1))
+  for scene in row {
+    expect painted(scene, pens.teal).count(spot => spot.x > 470 and spot.y < 115) > 400
+    expect painted(scene, pens.cream).count(spot => spot.x < 235 and spot.y < 95) > 3000
+  }
+
+  // This is the body's coat, behind the head.
+  coats = row.map(
+    scene => painted(scene, lilac)
+      .count(spot => spot.x > pose_in(:holding_breath(0), count).head.origin.x + 85)
+  )
+  expect coats[5] > coats[0] * 11 / 10
+}
+
+test "a hand slides half a biscuit over and slips away, and the creature eats" {
+  count = each(1, 9, 60)
+  row = List.filled_by(6, step => picture(plain(count), :comforted(step), 1))
+  hands = row.map(scene => painted(scene, skin))
+  biscuits = row.map(scene => painted(scene, pens.biscuit))
+  expect hands.map(hand => hand.size > 4000) == [true, true, true, false, false, false]
+  expect hands[3..].all(hand => hand.size < 50)
+  expect biscuits[..3].all(biscuit => biscuit.size > 900)
+  expect 250 < biscuits[3].size < biscuits[2].size / 2
+  expect biscuits[4..].all(biscuit => biscuit.size < 50)
+
+  // The biscuit moves along the floor toward the creature, with a finger on it.
+  for step in 0..2 {
+    biscuit = middle(biscuits[step])
+    expect floor_y - 40 < biscuit.y < floor_y
+    expect biscuit.x < pose_in(:comforted(step), count).head.origin.x - 60
+    expect hands[step].any(spot => (spot - biscuit).length() < 40)
+  }
+
+  expect middle(biscuits[1]).x > middle(biscuits[0]).x + 40
+  expect middle(hands[2]).y < middle(hands[1]).y - 40
+  for step in 2..4 {
+    mouth = pose_in(:comforted(step), count).head.point(-5, 25)
+    expect (middle(biscuits[step]) - mouth).length() < 80
+  }
+}
+
+test "it ends up inside the pencil case, curled up and asleep" {
+  (count, step) = (each(1, 9, 60), each(4, 5))
+  scene = picture(plain(count), :comforted(step), 1)
+  case = painted(scene, pens.teal)
+  expect case.count(spot => spot.y > 300) > 12_000
+  expect painted(scene, lining).size > 10_000
+
+  box = geometry.bounds([case])
+  coat = painted(scene, lilac)
+  expect coat.size > 4000
+  expect coat.all(spot => box.low.x < spot.x < box.high.x and spot.y < 320)
+
+  posed = pose_in(:comforted(step), count)
+  expect posed.expression.lids == :asleep and (posed.legs == :curled) == (step == 5)
 }
