@@ -7,7 +7,7 @@ import ./face
 import ./geometry { Place, Point, fraction, heading, point }
 import ./marks
 import ./pens { Pen }
-import ./pose { Pose, floor_y, girth }
+import ./pose { Pose, floor_y, girth, max_stretches }
 import ./runs
 import ./sketch { Sketch }
 import ./trimmings
@@ -58,8 +58,30 @@ fn draw_belly(edit sketch: Sketch, place: Place, coat: Color, pen: Pen) {
 }
 
 fn lay_out(creature: Creature, pose: Pose) -> List<Stretch> {
+  require pose.build.stretches == min(creature.parts.size, max_stretches)
+  claim result.size == min(creature.parts.size, 60)
+
+  // Up to 60 letters, each stretch shows its own letter, whatever the pose. It bulges just when
+  // that letter is a capital or is going off.
+  claim if creature.parts.size <= 60 {
+    every at, part in creature.parts {
+      shows_alone(result[at], part, pose.sounding is some(loud) and loud.first <= at < loud.end)
+    }
+  }
+
   var stretches = List<Stretch>()
   for at, run in runs.split(creature.parts.size, pose.build.stretches) {
+    invariant stretches.size == at
+    invariant if creature.parts.size <= 60 {
+      every done in 0..at {
+        shows_alone(
+          stretches[done],
+          creature.parts[done],
+          pose.sounding is some(loud) and loud.first <= done < loud.end,
+        )
+      }
+    }
+
     part = blend(creature.parts[run.first..run.end])
     is_sounding = pose.sounding is some(loud) and loud.first <= run.first < loud.end
     size = (if part.is_swollen { 1.42 } else { 1.0 }) * (if is_sounding { 1.35 } else { 1.0 })
@@ -72,8 +94,15 @@ fn lay_out(creature: Creature, pose: Pose) -> List<Stretch> {
   stretches
 }
 
+spec fn shows_alone(stretch: Stretch, part: Part, is_loud: Bool) -> Bool {
+  stretch.part == Part { ..part, quirk: stretch.part.quirk }
+    and stretch.is_bulging == (part.is_swollen or is_loud)
+}
+
 // Letters that share a stretch all have a say in which of them it shows, and in how it leans.
 fn blend(parts: [Part]) -> Part {
+  claim any part in parts { result == Part { ..part, quirk: result.quirk } }
+
   var quirk: u64 = 0
   for part in parts { quirk = splitmix.mix(quirk +% part.quirk) }
   Part { ..parts[Int(quirk % u64(parts.size))], quirk }

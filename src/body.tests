@@ -2,7 +2,9 @@ import ./canvas { Canvas }
 import ./face { Expression }
 import ./helpers { differences, inked }
 import ./pose { Build, Stance }
+import ./scenes
 import ./spelling
+import ./storyboard
 
 fn standing(letter_count: Size) -> Pose {
   build = Build(letter_count)
@@ -75,4 +77,48 @@ test "where letters share a stretch, a change to one of them still stays in that
   changed = differences(before, after)
   expect changed.size > 0
   expect changed.all(spot => (spot - standing(150).stretch(30).origin).length() < 60)
+}
+
+// How much taller than a plain stretch this one is drawn.
+fn Stretch.swelling(self, posed: Pose) -> F64 {
+  @place.down.length() / (posed.build.scale * posed.swell)
+}
+
+test "at each length up to 60 and in every frame, each letter lies in its place, and capitals swell" {
+  count = each(1..=60)
+  letters = spelling.read("rOoRe".repeat(12)[..count])
+  growler = creature.grow(letters, 1)
+  for frame in storyboard.frames(count) {
+    posed = scenes.pose_in(frame, count)
+    for at, stretch in lay_out(growler, posed) {
+      is_loud = frame is :sounding(run) and run.first <= at < run.end
+      expected = match (letters[at].is_capital, is_loud) {
+        (false, false) => 1.0
+        (false, true) => 1.35
+        (true, false) => 1.42
+        (true, true) => 1.917
+      }
+
+      expect (stretch.swelling(posed) - expected).abs() < 1e-6
+      expect stretch.place.origin == posed.stretch(at).origin
+    }
+  }
+}
+
+test "at any length the bulge moves on in each frame of the growl, and passes each stretch once" {
+  count = each(each(1..=130), 522, 523, 1740, 1741, 20_000)
+  growler = creature.grow(spelling.read("e".repeat(count)), 1)
+  var passed = List<Int>()
+  for frame in storyboard.frames(count) {
+    posed = scenes.pose_in(frame, count)
+    before = passed.size
+    for at, stretch in lay_out(growler, posed) {
+      expect stretch.is_bulging == (stretch.swelling(posed) > 1.3)
+      if stretch.is_bulging { passed.push(at) }
+    }
+
+    expect (passed.size > before) == (frame is :sounding(_))
+  }
+
+  expect passed == List.filled_by(min(count, 60), at => at)
 }

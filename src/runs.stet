@@ -14,9 +14,9 @@ pub fn split(count: Size, most: Int) -> List<Run> {
   }
 
   claim every at in 1..result.size { result[at].first == result[at - 1].end }
-  claim every run in result { run.first < run.end }
+  claim every run in result { 0 <= run.first < run.end <= count }
   claim if count <= most {
-    every run in result { run.end == run.first + 1 }
+    every at, run in result { run.first == at and run.end == at + 1 }
   }
 
   runs = min(count, most)
