@@ -34,7 +34,7 @@ It's a binary PPM, six frames wide, and each frame is 600 by 400 pixels. From th
 | **h** tuft of hair | **p** pom-pom | **x** sticking plaster | **capitals** swell |
 
 A spelling can be any length. Past 29 letters, some go off together. Past 60, neighbors share a
-stretch of body, which shows one of them.
+stretch of body, which shows one of them, and also the ruffle, belly or swelling of any other.
 
 ## What's proved, and what's tested
 Proved, for every spelling and seed:

@@ -12,8 +12,9 @@ import ./runs
 import ./sketch { Sketch }
 import ./trimmings
 
-// One stretch of body where it lies, at its own size.
-data Stretch { part: Part, place: Place, is_bulging: Bool }
+// One stretch of body where it lies, at its own size. If several letters share it, it has one's
+// part, and also the ruffle or the belly of any other.
+data Stretch { part: Part, place: Place, has_ruffle: Bool, has_belly: Bool, is_bulging: Bool }
 
 pub fn draw(edit sketch: Sketch, creature: Creature, pose: Pose) {
   draw_from_neck(edit sketch, creature, pose)
@@ -37,8 +38,17 @@ pub fn draw_from_neck(edit sketch: Sketch, creature: Creature, pose: Pose) {
   }
 
   sketch.merged(outlines, coat, pen)
+
+  // Another letter's ruffle goes under the rest, or a very long growl would be nothing but ruffles.
   for stretch in reverse stretches {
-    if stretch.part.feature == :belly { draw_belly(edit sketch, stretch.place, coat, pen) }
+    if stretch.has_ruffle and stretch.part.feature != :ruffle {
+      ruffle = Part { ..stretch.part, feature: :ruffle }
+      trimmings.draw_over(edit sketch, ruffle, stretch.place, fine_pen)
+    }
+  }
+
+  for stretch in reverse stretches {
+    if stretch.has_belly { draw_belly(edit sketch, stretch.place, coat, pen) }
   }
 
   for stretch in reverse stretches {
@@ -65,47 +75,70 @@ fn lay_out(creature: Creature, pose: Pose) -> List<Stretch> {
   // that letter is a capital or is going off.
   claim if creature.parts.size <= 60 {
     every at, part in creature.parts {
-      shows_alone(result[at], part, pose.sounding is some(loud) and loud.first <= at < loud.end)
+      result[at].part == Part { ..part, quirk: result[at].part.quirk }
+        and result[at].is_bulging == (part.is_swollen or is_loud(pose, at))
     }
   }
 
+  // At any length no r, o or capital is lost among the letters that share its stretch.
+  claim every at, run in runs.split(creature.parts.size, 60) {
+    stands_for(result[at], creature.parts[run.first..run.end], is_loud(pose, run.first))
+  }
+
   var stretches = List<Stretch>()
-  for at, run in runs.split(creature.parts.size, pose.build.stretches) {
+  shares = runs.split(creature.parts.size, max_stretches)
+  for at, run in shares {
     invariant stretches.size == at
-    invariant if creature.parts.size <= 60 {
-      every done in 0..at {
-        shows_alone(
-          stretches[done],
-          creature.parts[done],
-          pose.sounding is some(loud) and loud.first <= done < loud.end,
-        )
-      }
+    invariant every done, share in shares[..at] {
+      stands_for(
+        stretches[done],
+        creature.parts[share.first..share.end],
+        is_loud(pose, share.first),
+      )
     }
 
-    part = blend(creature.parts[run.first..run.end])
+    parts = creature.parts[run.first..run.end]
+    part = blend(parts)
     is_sounding = pose.sounding is some(loud) and loud.first <= run.first < loud.end
     size = (if part.is_swollen { 1.42 } else { 1.0 }) * (if is_sounding { 1.35 } else { 1.0 })
 
     // It swells more upward than lengthways, so as not to hide its neighbors.
     place = pose.stretch(at).scaled(pose.build.scale).stretched(size.sqrt(), size * pose.swell)
-    stretches.push(Stretch { part, place, is_bulging: part.is_swollen or is_sounding })
+    stretches.push(Stretch {
+      part,
+      place,
+      has_ruffle: parts.any(one => one.feature == :ruffle),
+      has_belly: parts.any(one => one.feature == :belly),
+      is_bulging: part.is_swollen or is_sounding,
+    })
   }
 
   stretches
 }
 
-spec fn shows_alone(stretch: Stretch, part: Part, is_loud: Bool) -> Bool {
-  stretch.part == Part { ..part, quirk: stretch.part.quirk }
-    and stretch.is_bulging == (part.is_swollen or is_loud)
+spec fn is_loud(pose: Pose, letter: Int) -> Bool {
+  pose.sounding is some(loud) and loud.first <= letter < loud.end
 }
 
-// Letters that share a stretch all have a say in which of them it shows, and in how it leans.
+// Whether the stretch shows one of these parts, and every ruffle, belly and swelling among them.
+spec fn stands_for(stretch: Stretch, parts: [Part], is_going_off: Bool) -> Bool {
+  parts.any(part => part.symbol == stretch.part.symbol and part.feature == stretch.part.feature)
+    and stretch.has_ruffle == parts.any(part => part.feature == :ruffle)
+    and stretch.has_belly == parts.any(part => part.feature == :belly)
+    and stretch.part.is_swollen == parts.any(part => part.is_swollen)
+    and stretch.is_bulging == (stretch.part.is_swollen or is_going_off)
+}
+
+// Letters that share a stretch all have a say in which of them it shows, and in how it leans. One
+// capital among them is enough to swell it.
 fn blend(parts: [Part]) -> Part {
-  claim any part in parts { result == Part { ..part, quirk: result.quirk } }
+  claim parts.any(part => part.symbol == result.symbol and part.feature == result.feature)
+  claim result.is_swollen == parts.any(part => part.is_swollen)
 
   var quirk: u64 = 0
   for part in parts { quirk = splitmix.mix(quirk +% part.quirk) }
-  Part { ..parts[Int(quirk % u64(parts.size))], quirk }
+  is_swollen = parts.any(part => part.is_swollen)
+  Part { ..parts[Int(quirk % u64(parts.size))], is_swollen, quirk }
 }
 
 // A tube around the spine, which pinches in at each waist and is rounded at both ends.

@@ -1,6 +1,6 @@
 import ./canvas { Canvas }
 import ./face { Expression }
-import ./helpers { differences, inked }
+import ./helpers { differences, inked, painted }
 import ./pose { Build, Stance }
 import ./scenes
 import ./spelling
@@ -121,4 +121,52 @@ test "at any length the bulge moves on in each frame of the growl, and passes ea
   }
 
   expect passed == List.filled_by(min(count, 60), at => at)
+}
+
+// A growl of e's, but for one letter.
+fn lone(symbol: Str, at: Size, count: Size) -> Text {
+  "e".repeat(at) + symbol + "e".repeat(count - at - 1)
+}
+
+fn headless(typed: Str, posed: Pose) -> Canvas {
+  var page = Sketch.new(600, 400, 1)
+  draw_from_neck(edit page, creature.grow(spelling.read(typed), 1), posed)
+  page.canvas
+}
+
+// Checks that an r, an o and a capital each add their own kind of ink to one stretch of body.
+fn check_letters_show(at: Size, count: Size, stretch: Int, posed: Pose) {
+  plain = headless("e".repeat(count), posed)
+  middle = posed.stretch(stretch).origin
+  reach = 100 * posed.build.scale
+  area = posed.build.scale * posed.build.scale
+  ruffled = headless(lone("r", at, count), posed)
+  frill = painted(ruffled, pens.red) + painted(ruffled, pens.pink)
+  old_frill = painted(plain, pens.pink)
+  expect F64(count_near(frill, middle, reach) - count_near(old_frill, middle, reach)) > 300 * area
+
+  tummy = painted(headless(lone("o", at, count), posed), pens.cream)
+  expect F64(count_near(tummy, middle, reach)) > 100 * area
+
+  swollen = inked(headless(lone("E", at, count), posed))
+  expect F64(count_near(swollen, middle, reach) - count_near(inked(plain), middle, reach))
+    > 100 * area
+}
+
+fn count_near(spots: [Point], middle: Point, reach: F64) -> Int {
+  spots.count(spot => (spot - middle).length() < reach)
+}
+
+test "past 60 letters, a lone r, o or capital still shows on the stretch that it shares" {
+  (at, count, stretch) = each(
+    (59, 61, 59),
+    (60, 61, 59),
+    (40, 120, 20),
+    (41, 120, 20),
+    (0, 600, 0),
+    (305, 600, 30),
+    (2499, 5000, 29),
+  )
+
+  check_letters_show(at, count, stretch, standing(count))
 }
