@@ -1,4 +1,5 @@
 // Draws every frame, and lays them out as one PPM picture.
+import parallel
 import splitmix
 import ./canvas { Canvas, Dab, rgb }
 import ./creature { Creature }
@@ -19,12 +20,13 @@ pub fn render(letters: [Letter], seed: u64) -> List<u8> uses nothing {
   }
 
   growler = creature.grow(letters, seed)
-  var pictures = List<Canvas>()
-  for number, frame in storyboard.frames(letters.size) {
-    pictures.push(draw_frame(growler, frame, wobble_of(seed, number)))
-  }
-
-  to_ppm(pictures)
+  frames = storyboard.frames(letters.size)
+  to_ppm(
+    parallel.filled_by(
+      frames.size,
+      number => draw_frame(growler, frames[number], wobble_of(seed, number)),
+    )
+  )
 }
 
 // Each frame wobbles in its own way, as if it had been drawn again by hand.
