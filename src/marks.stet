@@ -51,11 +51,22 @@ const letters_across = 18
 // Writes what has been heard so far across the top of the frame, with the `loud` letters in red.
 // When the line is full, its earliest letters scroll away.
 pub fn draw_growl(edit sketch: Sketch, parts: [Part], loud: Run, posed: Pose) {
+  // It writes the last 18 letters heard, in order, and in red just those that are going off.
+  claim lettering.write.calls.size == min(loud.end, 18)
+  claim before lettering.write(_, text, _, pen) {
+    at = max(loud.end - 18, 0) + lettering.write.calls.size
+    0 <= at < parts.size
+      and text == "{parts[at].symbol}"
+      and (pen.color == pens.red) == (loud.first <= at < loud.end)
+  }
+
   slots = F64(min(parts.size, letters_across))
   spacing = min(58, 530 / slots)
   left = min(posed.spine.place(posed.distance_at(0)).origin.x, 565 - spacing * slots)
   first = max(loud.end - letters_across, 0)
   for slot, part in parts[first..loud.end] {
+    invariant lettering.write.calls.size == slot
+
     is_loud = first + slot >= loud.first
     size = spacing / 8.5 * if is_loud { 1.25 } else { 1.0 }
     baseline = Place.at(left + spacing * (F64(slot) + 0.5), 76 + 5 * (0.9 * F64(slot)).sin())

@@ -246,3 +246,60 @@ test "it ends up inside the pencil case, curled up and asleep" {
   posed = pose_in(:comforted(step), count)
   expect posed.expression.lids == :asleep and (posed.legs == :curled) == (step == 5)
 }
+
+test "the rings of sound are around the letters that are going off, from head to tail" {
+  set_time_limit(120s)
+  count = each(1, 5, 16, 30, 60, 150)
+  for frame in storyboard.frames(count) {
+    :sounding(run) = frame else continue
+    posed = pose_in(frame, count)
+    rings = painted(picture(plain(count), frame, 1), pens.orange)
+    (first, last) =
+      (run.first * posed.build.stretches / count, (run.end - 1) * posed.build.stretches / count)
+    source = posed.stretch(first).origin.mix(posed.stretch(last).origin, 0.5)
+    inner = 14 + 58 * posed.build.scale
+    expect rings.size > 100
+    expect rings.all(spot => inner - 14 < (spot - source).length() < inner + 50)
+  }
+}
+
+test "the body jumps where the letter is going off" {
+  count = each(5, 9, 14)
+  for at in 0..count {
+    posed = pose_in(:sounding(Run { first: at, end: at + 1 }), count)
+    still = posed.build.stand(posed.build.centered_x(), Stance { lift: 6 }, Expression {})
+    rises =
+      List.filled_by(count, other => still.stretch(other).origin.y - posed.stretch(other).origin.y)
+    expect rises[at] > 14
+    expect rises.count(rise => rise > 14) < count
+  }
+}
+
+test "the growl is written as it's heard, with the letters that are going off in red" {
+  set_time_limit(120s)
+  count = each(1, 5, 20, 45)
+  for frame in storyboard.frames(count) {
+    (heard, loud) = match frame {
+      :sounding(run) => (run.end, run.end - run.first)
+      :mortified(_) => (count, 0)
+      else => continue
+    }
+
+    scene = picture(plain(count), frame, 1)
+    red = painted(scene, pens.red).filter(spot => spot.y < 100)
+    violet = painted(scene, pens.violet).filter(spot => spot.y < 100)
+    expect letters_in(red) == loud and letters_in(violet) == min(heard, 18) - loud
+    expect geometry.bounds([violet]).high.x < geometry.bounds([red]).low.x
+  }
+}
+
+// Counts handwritten letters by the gaps between them.
+fn letters_in(ink: [Point]) -> Int {
+  xs = ink.map(spot => spot.x).sorted_by(x => x)
+  var count = 0
+  for at, x in xs {
+    if at == 0 or x - xs[at - 1] > 4 { count += 1 }
+  }
+
+  count
+}
