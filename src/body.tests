@@ -170,3 +170,39 @@ test "past 60 letters, a lone r, o or capital still shows on the stretch that it
 
   check_letters_show(at, count, stretch, standing(count))
 }
+
+test "an r, an o and a capital show in every pose" {
+  set_time_limit(120s)
+  (at, count) = each((1, 4), (9, 17))
+  for frame in storyboard.frames(count) {
+    check_letters_show(at, count, at, scenes.pose_in(frame, count))
+  }
+}
+
+test "a question mark curls the tail in every pose" {
+  set_time_limit(120s)
+  count = each(3, 40)
+  curly = creature.grow(spelling.read(lone("?", 0, count)), 1)
+  for frame in storyboard.frames(count) {
+    posed = scenes.pose_in(frame, count)
+    var curled = Sketch.new(600, 400, 1), straight = Sketch.new(600, 400, 1)
+    draw(edit curled, curly, posed)
+    draw(edit straight, Creature { ..curly, tail_curls: 0 }, posed)
+    rump = posed.spine.place(posed.spine.length()).origin
+    expect count_near(differences(curled.canvas, straight.canvas), rump, 110) > 1000
+  }
+}
+
+test "the body has the head's coat in every pose" {
+  set_time_limit(120s)
+  seed = u64(each(2, 3, 5))
+  growler = creature.grow(spelling.read("eee"), seed)
+  for frame in storyboard.frames(3) {
+    posed = scenes.pose_in(frame, 3)
+    var page = Sketch.new(600, 400, seed)
+    draw(edit page, growler, posed)
+    coat = painted(page.canvas, face.coat_color(growler.looks.coat))
+    expect count_near(coat, posed.head.origin, 50) > 500
+    for at in 0..3 { expect count_near(coat, posed.stretch(at).origin, 25) > 300 }
+  }
+}
