@@ -1,3 +1,4 @@
+import random
 import ./canvas { Canvas, Color, rgb }
 import ./geometry { Point, whole }
 import ./helpers { differences, middle, painted }
@@ -302,4 +303,80 @@ fn letters_in(ink: [Point]) -> Int {
   }
 
   count
+}
+
+// Checks that swapping the letter at `at` changes only the pixels that it owns, and returns how
+// many of those are around its stretch of body.
+fn check_swap_stays_put(typed: Str, at: Size, symbol: Str, seed: u64, frame: Frame) -> Int {
+  one = creature.grow(spelling.read(typed), seed)
+  other = creature.grow(spelling.read(typed[..at] + symbol + typed[at + 1..]), seed)
+  posed = pose_in(frame, typed.size)
+  own = posed.stretch(((at + 1) * posed.build.stretches - 1) / typed.size)
+  rump = posed.spine.place(posed.spine.length()).origin
+  scale = posed.build.scale
+  heard = match frame {
+    :sounding(run) => run.end
+    :mortified(_) => typed.size
+    else => 0
+  }
+
+  var on_part = 0, elsewhere = List<Point>()
+  for spot in differences(picture(one, frame, seed), picture(other, frame, seed)) {
+    offset = spot - own.origin
+    if offset.dot(own.across).abs() < 25 + 55 * scale and offset.length() < 20 + 175 * scale {
+      on_part += 1
+    } else if one.tail_curls == other.tail_curls or (spot - rump).length() > 105 {
+      elsewhere.push(spot)
+    }
+  }
+
+  // All that's left is one handwritten letter, while it's on the line.
+  letter_width = min(85, 800 / F64(min(typed.size, 18)))
+  left = geometry.bounds([elsewhere]).low.x
+  expect elsewhere.is_empty() or heard - 18 <= at < heard
+  expect elsewhere.first_where(spot => spot.y >= 110 or spot.x >= left + letter_width) == none
+
+  on_part
+}
+
+test "on a long body, or with a question mark, a changed letter shows and changes only its part" {
+  set_time_limit(120s)
+  mashed = "grrOwl mmpQx7ub!".repeat(10)
+  (count, at, symbol, seed) = each(
+    (1, 0, "?", 1),
+    (5, 1, "?", 2),
+    (15, 7, "W", 4),
+    (28, 27, "o", 5),
+    (29, 0, " ", 6),
+    (30, 18, "?", 7),
+    (45, 22, "R", 8),
+    (60, 59, "A", 9),
+    (61, 60, "r", 10),
+    (150, 77, "O", 11),
+  )
+
+  story = storyboard.frames(count)
+  var frames_changed = 0
+  for frame in story {
+    if check_swap_stays_put(mashed[..count], at, symbol, u64(seed), frame) > 40 {
+      frames_changed += 1
+    }
+  }
+
+  // The sweater may hide the part for a row.
+  expect frames_changed >= story.size - 6
+}
+
+// Every kind of part, plain and swollen.
+const keys = "abcdefghijklmnopqrstuvwxyzABCDEFGHIJKLMNOPQRSTUVWXYZ?! .7"
+
+type Length = Int where 1 <= it <= 130
+
+test "swapping any letter for any other changes only its part" (count: Length, seed: u64) {
+  set_time_limit(120s)
+  var rng = random.new(seed +% u64(count))
+  typed = List.filled_by(count + 1, _ => keys[rng.below(keys.size)..][..1]).join("")
+  story = storyboard.frames(count)
+  frame = story[rng.below(story.size)]
+  _ = check_swap_stays_put(typed[..count], rng.below(count), typed[count..], seed, frame)
 }
