@@ -47,6 +47,10 @@ fn stain(under: u8, ink: u8, wetness: u8) -> u8 {
 // One stroke, from putting the pen down to lifting it. It stains each pixel once, so it's even
 // along its length, and darker only where another stroke crosses it.
 pub fn Canvas.stroke(edit self, dabs: [Dab], ink: Color) {
+  // A stroke never lightens anything.
+  claim @pixels.size == (old @pixels).size
+  claim every at, byte in @pixels { byte <= (old @pixels)[at] }
+
   var wet = List<Int>()
   for at, dab in dabs { @drag(dabs[max(at - 1, 0)], dab, edit wet) }
   for pixel in wet {

@@ -1,4 +1,5 @@
 import ./geometry { Place }
+import ./pens
 
 const blue: Color = rgb(0x6090e0)
 
@@ -36,4 +37,16 @@ test "clearing leaves paper inside the outline, and ink outside it" {
   canvas.clear([Place.at(0, 0).circle(35, 20, 15)])
   expect canvas.color_at(30, 20) == paper
   expect canvas.color_at(10, 20) != paper
+}
+
+test "going over a stroke again darkens it, in each color of ink" {
+  ink = each(pens.plum, pens.red, pens.yellow, pens.cream, pens.teal, pens.gray)
+  var canvas = Canvas.new(40, 40)
+  for _ in 0..3 {
+    before = canvas.color_at(20, 20)
+    canvas.stroke(dabs([(0, 20), (40, 20)]), ink)
+    after = canvas.color_at(20, 20)
+    expect after.green < before.green and after.blue < before.blue
+    expect canvas.wetness.all(wetness => wetness == 0)
+  }
 }

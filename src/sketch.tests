@@ -41,3 +41,25 @@ test "merged outlines have no line where they overlap" {
   expect sketch.count_ring(0, 38, color => color.red < 200) == 0
   expect sketch.count_ring(38, 75, color => color.red < 200) > 1500
 }
+
+test "a shape's coloring misses its outline, whether it's alone or merged" {
+  var sketch = Sketch.new(200, 200, u64(each(0..4)))
+  circle = page.circle(100, 100, 70)
+  if each(false, true) {
+    sketch.merged([circle], pens.yellow, pens.outline)
+  } else {
+    sketch.shape(circle, pens.yellow)
+  }
+
+  expect sketch.count_ring(0, 60, color => color.blue < 130) > 10_000
+  expect sketch.count_ring(75, 90, color => color.red > 200 and color.blue < 130) > 20
+  expect sketch.count_ring(58, 68, color => color == canvas.paper) > 0
+}
+
+test "two lines are darker where they cross" (seed: u64) {
+  var sketch = Sketch.new(200, 200, seed)
+  sketch.line(page.path([(20, 100), (180, 100)]), pens.outline)
+  sketch.line(page.path([(100, 20), (100, 180)]), pens.outline)
+  expect sketch.count_ring(0, 8, color => color.blue < 70) > 8
+  expect sketch.count_ring(8, 70, color => color.blue < 70) == 0
+}
