@@ -27,3 +27,11 @@ expect_whole_ppm longest.ppm
 expect_whole_ppm odd.ppm
 "$PROGRAM" --out dash.ppm -- -grr
 expect_whole_ppm dash.ppm
+
+# A sheet that can't be printed gets a message and exit code 1.
+if [ -w /dev/full ]; then
+  code=0
+  "$PROGRAM" grrrp > /dev/full 2> message || code=$?
+  [ "$code" = 1 ]
+  grep -q '^growl: ' message
+fi
