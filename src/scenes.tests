@@ -131,16 +131,18 @@ test "no part of the creature is cut off by the edge of its frame" {
   )
 
   growler = creature.grow(spelling.read(typed), u64(seed))
-  for frame in storyboard.frames(typed.size) {
-    var alone = Sketch.new(width, height, 1)
-    body.draw(edit alone, growler, pose_in(frame, typed.size))
-    edge =
-      geometry.subdivide(Place.at(0, 0).path([(0, 0), (599, 0), (599, 399), (0, 399), (0, 0)]), 1)
-    cut = edge.first_where(
-      spot => alone.canvas.color_at(whole(spot.x + 0.5), whole(spot.y + 0.5)) != canvas.paper
-    )
-    expect (frame, cut is none) == (frame, true)
-  }
+  for frame in storyboard.frames(typed.size) { check_fits_in(frame, growler, 1) }
+}
+
+fn check_fits_in(frame: Frame, growler: Creature, wobble: u64) {
+  var alone = Sketch.new(width, height, wobble)
+  body.draw(edit alone, growler, pose_in(frame, growler.parts.size))
+  edge =
+    geometry.subdivide(Place.at(0, 0).path([(0, 0), (599, 0), (599, 399), (0, 399), (0, 0)]), 1)
+  cut = edge.first_where(
+    spot => alone.canvas.color_at(whole(spot.x + 0.5), whole(spot.y + 0.5)) != canvas.paper
+  )
+  expect (frame, cut is none) == (frame, true)
 }
 
 // A lilac creature with nothing but freckles, so that it has none of the colors of the props.
@@ -370,13 +372,30 @@ test "on a long body, or with a question mark, a changed letter shows and change
 // Every kind of part, plain and swollen.
 const keys = "abcdefghijklmnopqrstuvwxyzABCDEFGHIJKLMNOPQRSTUVWXYZ?! .7"
 
+fn mash(count: Size, edit rng: random.Rng) -> Text {
+  List.filled_by(count, _ => keys[rng.below(keys.size)..][..1]).join("")
+}
+
 type Length = Int where 1 <= it <= 130
 
 test "swapping any letter for any other changes only its part" (count: Length, seed: u64) {
   set_time_limit(120s)
   var rng = random.new(seed +% u64(count))
-  typed = List.filled_by(count + 1, _ => keys[rng.below(keys.size)..][..1]).join("")
+  typed = mash(count + 1, edit rng)
   story = storyboard.frames(count)
   frame = story[rng.below(story.size)]
   _ = check_swap_stays_put(typed[..count], rng.below(count), typed[count..], seed, frame)
+}
+
+test "any mash of keys, with any seed, shows its face and fits its frame" (
+  count: Length,
+  seed: u64,
+) {
+  set_time_limit(120s)
+  var rng = random.new(seed +% u64(count))
+  growler = creature.grow(spelling.read(mash(count, edit rng)), seed)
+  story = storyboard.frames(count)
+  frame = story[rng.below(story.size)]
+  check_face_shows_in(frame, growler, seed)
+  check_fits_in(frame, growler, seed)
 }
