@@ -126,6 +126,15 @@ test "no part of the creature is cut off by the edge of its frame" {
     ("eeeeeeee", 8),
     ("GWFWBWU", 2),
     ("WWWWWWWWWW?", 9),
+    // These are the tallest trimmings, at the lengths that lift them highest and push them
+    // furthest.
+    ("FFFFFF", 8),
+    ("FFFFFFF", 1),
+    ("FFFFFFFFFFFFFFF", 1),
+    ("BBBBBBB", 9),
+    ("IIIIIII", 1),
+    ("LLLLLLL", 7),
+    ("YYYYYYY", 31),
     ("UUUUUUUUUUUUUY", 6),
     ("WWWWWWWWWWWWWWWWWWWWWWWWWWWWW", 2),
   )

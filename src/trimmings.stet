@@ -20,7 +20,10 @@ pub fn bulges(part: Part, place: Place) -> List<List<Point>> {
 
 // The things that sprout from behind the trunk, which then hides their roots.
 pub fn draw_behind(edit sketch: Sketch, part: Part, place: Place, pen: Pen) {
-  back = place.moved(0, -30).turned(0.14 * jitter(part.quirk, 1))
+  // The tallest things swell less than their stretch does, or they'd poke out of the frame.
+  is_tall = part.feature is :bubbles | :feather | :antenna | :leaf | :antler
+  size = if is_tall and part.is_swollen { 0.76 } else { 1.0 }
+  back = place.moved(0, -30).turned(0.14 * jitter(part.quirk, 1)).scaled(size)
   match part.feature {
     :bubbles => for (x, y, radius) in [(12.0, -50.0, 7.0), (-8, -33, 10), (4, -8, 15)] {
       sketch.shape(back.circle(x, y, radius), pens.blue, pen)
