@@ -28,6 +28,11 @@ pub fn pose_in(frame: Frame, letter_count: Size) -> Pose {
 }
 
 pub fn draw(edit sketch: Sketch, creature: Creature, frame: Frame) {
+  // Every frame draws one body and one face, and both are this creature's.
+  claim body.draw_from_neck.calls.size == 1 and face.draw.calls.size == 1
+  claim before body.draw_from_neck(_, drawn, _) { drawn == creature }
+  claim before face.draw(_, _, looks, _) { looks == creature.looks }
+
   posed = pose_in(frame, creature.parts.size)
   props.draw_floor(edit sketch)
   match frame {
