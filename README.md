@@ -38,21 +38,42 @@ stretch of body, which shows one of them, and also the ruffle, belly or swelling
 
 ## What's proved, and what's tested
 Proved, for every spelling and seed:
-- The anatomy has one part for each letter. A part is a ruffle just when its letter is an r, a belly
-  just when it's an o, and swollen just when it was read as a capital. The tail's count of curls
-  is the number of question marks.
-- In the anatomy, a letter's part doesn't depend on any other letter, and the face, ears, coat and
-  tail tip depend on none.
-- The list of frames fills its rows, and sounds every letter once, from first to last. Up to 29
-  letters each get a frame of their own.
-- The formula that lays ink on a pixel never lightens its red, green or blue, and darkens each one
-  that the ink absorbs, unless that's already zero.
+- **The anatomy** has one part for each letter. A part is a ruffle just when its letter is an r, a
+  belly just when it's an o, and swollen just when it was read as a capital. The tail's count of
+  curls is the number of question marks. A letter's part doesn't depend on any other letter, and the
+  face, ears, coat and tail tip depend on none.
+- **The plan of the body,** in any pose, has a stretch for each letter up to 60, with that letter's
+  part. A stretch is marked to bulge just when its letter is a capital or is going off. Past 60, it's
+  marked for a ruffle, a belly or a swelling just when one of its letters calls for that, and goes
+  off with the first of them.
+- **The list of frames** tells the story in the order above, fills its rows, and sounds every letter
+  once, from first to last. Up to 29 letters each get a frame of their own.
+- **The sheet** is a PPM header and exactly the pixels that it promises, and has each frame of that
+  list, as it was drawn, in reading order.
+- **A scene** calls for one body and one face, and both belong to the creature that it was given.
+- **The handwriting,** given the letters that are going off, calls for the last 18 up to there, in
+  order, and for the red pen on just those that are going off.
+- **A stroke** never lightens a pixel. The formula that lays ink on one darkens each of its red,
+  green and blue that the ink absorbs, unless that's already zero.
 
 The compiler also checks that making a sheet reads no clock, file or other outside thing, so the
 same spelling and seed give the same sheet.
 
-Splitting the text into letters, and all of the drawing, are only tested. The tests look at pixels:
-a changed letter changes only those near its part, the face shows in every frame, the creature fits
-its frame, crossing strokes are darker, and the coloring misses its edges. They also check the PPM's
-layout, the command's messages, and the longest spelling that Linux can pass. Indexes and arithmetic
-are checked at run time. Whether you'd want to feed it was judged by eye.
+The proofs stop short of the picture: none says where a thing lands, how large it is, what it looks
+like or whether something covers it. That's only tested, mostly on pixels:
+- The sweater, the desks, the clock and the sign, the hand, the biscuit and the pencil case are in
+  their frames.
+- In every pose a ruffle, a belly, a swelling and a curl are drawn, and the creature keeps its coat,
+  ears and eyes. The face shows, and the creature fits its frame, for chosen and random spellings.
+- The bulge, the jump, the rings and the red letters follow the sound from head to tail.
+- A changed letter changes only the pixels near its part and its handwritten copy, and for a
+  question mark the tail. That's tried on chosen and random spellings of 1 to 150 letters.
+- Crossing strokes are darker, and the coloring misses its edges.
+
+Splitting the text into letters and telling which are capitals are only tested too. So is the
+command: its messages, a full disk, a kill or a power loss while it saves, and the longest spelling
+that Linux can pass.
+
+Indexes, arithmetic, each frame's size, and that a pose has the right number of stretches for its
+creature are checked at run time. A failed check would stop the program before it wrote anything, and
+no proof rules that out. Whether you'd want to feed it was judged by eye.
