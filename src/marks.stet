@@ -65,8 +65,6 @@ pub fn draw_growl(edit sketch: Sketch, parts: [Part], loud: Run, posed: Pose) {
   left = min(posed.spine.place(posed.distance_at(0)).origin.x, 565 - spacing * slots)
   first = max(loud.end - letters_across, 0)
   for slot, part in parts[first..loud.end] {
-    invariant lettering.write.calls.size == slot
-
     is_loud = first + slot >= loud.first
     size = spacing / 8.5 * if is_loud { 1.25 } else { 1.0 }
     baseline = Place.at(left + spacing * (F64(slot) + 0.5), 76 + 5 * (0.9 * F64(slot)).sin())

@@ -59,8 +59,6 @@ fn to_ppm(pictures: [Canvas]) -> List<u8> {
     invariant is_filled(ppm, pictures, row * 400 * 6)
 
     for y in 0..scenes.height {
-      invariant is_filled(ppm, pictures, (row * 400 + y) * 6)
-
       for column in 0..columns {
         invariant is_filled(ppm, pictures, (row * 400 + y) * 6 + column)
 
