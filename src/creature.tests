@@ -16,3 +16,7 @@ test "a few dozen seeds reach every coat and every kind of ear" {
   expect Coat.all.all(coat => looks.any(each_one => each_one.coat == coat))
   expect Ears.all.all(ears => looks.any(each_one => each_one.ears == ears))
 }
+
+test "a question mark from an Arabic, Spanish or emoji keyboard curls the tail" {
+  expect grown(each("grrrp؟", "¿grrrp", "grrrp❓", "grrrp⁉️")).tail_curls == 1
+}
