@@ -18,3 +18,19 @@ test "accents and full-width forms count as their plain letters" {
 test "any text has a letter for each character that a person sees" (typed: Text) {
   expect read(typed).size == unicode.grapheme_count(typed)
 }
+
+// Every character there is.
+fn characters() -> List<Char> {
+  List.filled_by(0x110000, code => u32(code)).filter_map(code => Char.of(code))
+}
+
+// These are the punctuation marks and dingbats that Unicode names as a question mark, a question
+// exclamation mark or an interrobang, in the order of their codes.
+const named_question_marks = "?¿\u{37e}\u{55e}\u{61f}\u{1367}\u{1945}‽⁇⁈⁉❓❔\u{2cfa}\u{2cfb}⸘⸮"
+  + "\u{2e54}\u{a60f}\u{a6f7}\u{fe16}\u{fe56}？\u{11143}\u{1e95f}\u{1f679}\u{1f67a}\u{1f67b}"
+
+test "every question mark curls the tail, and no other character does" {
+  set_time_limit(120s)
+  expect characters().filter(typed => features("{typed}") == [:curl])
+    == named_question_marks.char_list()
+}
