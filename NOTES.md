@@ -24,6 +24,7 @@
 
 ## Other rules
 - A letter is a character as a person sees it. Accents are ignored, so ö is an o.
+- Every script's question mark counts as a ?, and so do ¿, ❓, ⁉ and ‽.
 - Adding or removing a letter may resize the whole body. Swapping one for another never does.
 - Besides its part, a letter owns its handwritten copy above the growl. A question mark, wherever
   it's typed, also owns the tail's curl, and each further one winds it tighter.

@@ -69,7 +69,8 @@ table feature_of(lowercase: Char) -> Feature {
   else       => :patch
 }
 
-// One character as a person sees it. `symbol` is that character without its accents.
+// One character as a person sees it. `symbol` is that character without its accents, or a plain ?
+// for a question mark of any kind.
 pub data Letter { symbol: Char, is_capital: Bool }
 
 pub fn Letter.feature(self) -> Feature {
@@ -83,10 +84,29 @@ pub fn Letter.feature(self) -> Feature {
 pub fn read(typed: Str) -> List<Letter> {
   var letters = List<Letter>()
   for grapheme in unicode.graphemes(typed) {
-    // The compatibility form puts the base letter first, and turns a full-width ? into a plain one.
-    symbol = unicode.nfkd(grapheme).char_list()[0]
+    symbol = symbol_of(grapheme)
     letters.push(Letter { symbol, is_capital: unicode.is_upper(symbol) })
   }
 
   letters
+}
+
+fn symbol_of(grapheme: Str) -> Char {
+  if is_question_mark(grapheme.char_list()[0]) { return '?' }
+
+  // The compatibility form puts the base letter first, and turns a full-width r into a plain one.
+  unicode.nfkd(grapheme).char_list()[0]
+}
+
+table is_question_mark(typed: Char) -> Bool {
+  '?' or '¿' or '⸮' or '⁇' or '\u{2e54}'  => true  // plain, turned, doubled and medieval
+  '？' or '\u{fe16}' or '\u{fe56}'        => true  // East Asian forms
+  '❓' or '❔'                            => true
+  '⁈' or '⁉' or '‽' or '⸘'                => true  // joined to an exclamation mark
+  '\u{1f679}'..='\u{1f67b}'               => true  // the same, as ornaments
+  '\u{37e}' or '\u{55e}' or '\u{61f}'     => true  // Greek, Armenian and Arabic
+  '\u{1367}' or '\u{a60f}' or '\u{a6f7}'  => true  // Ethiopic, Vai and Bamum
+  '\u{2cfa}' or '\u{2cfb}' or '\u{1e95f}' => true  // Old Nubian and Adlam
+  '\u{1945}' or '\u{11143}'               => true  // Limbu and Chakma
+  else                                    => false
 }
