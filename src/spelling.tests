@@ -34,3 +34,8 @@ test "every question mark curls the tail, and no other character does" {
   expect characters().filter(typed => features("{typed}") == [:curl])
     == named_question_marks.char_list()
 }
+
+test "a lone accent or a sign such as ™ is a patch, and a Korean syllable is listed whole" {
+  expect features("´¨™₨") == [:patch, :patch, :patch, :patch]
+  expect read("꼬르륵").map(letter => letter.symbol) == ['꼬', '르', '륵']
+}
