@@ -39,3 +39,23 @@ test "a lone accent or a sign such as ™ is a patch, and a Korean syllable is l
   expect features("´¨™₨") == [:patch, :patch, :patch, :patch]
   expect read("꼬르륵").map(letter => letter.symbol) == ['꼬', '르', '륵']
 }
+
+// What a character spells, whatever its style, its accents and its repeats.
+fn spelled_by(typed: Char) -> Set<Char> {
+  Set.of(
+    unicode.nfkd("{typed}")
+      .char_list()
+      .filter(piece => not unicode.category(piece).label.starts_with("M"))
+  )
+}
+
+test "no character is read as something that it doesn't spell" {
+  set_time_limit(120s)
+  misread = characters().filter(typed => {
+    symbol = read("{typed}")[0].symbol
+    symbol != '?'
+      and (spelled_by(symbol) != spelled_by(typed) or symbol.is_space() != typed.is_space())
+  })
+
+  expect (misread.size, misread.first()) == (0, none)
+}
