@@ -23,7 +23,8 @@
 7. What I get is a whole PPM picture, or a message that says why not.
 
 ## Other rules
-- A letter is a character as a person sees it. Accents are ignored, so ö is an o.
+- A letter is a character as a person sees it. Accents are ignored, so ö is an o. A letter in its
+  own right such as ø, a sign that spells several such as ™, and a lone accent are each a patch.
 - Every script's question mark counts as a ?, and so do ¿, ❓, ⁉ and ‽.
 - Adding or removing a letter may resize the whole body. Swapping one for another never does.
 - Besides its part, a letter owns its handwritten copy above the growl. A question mark, wherever

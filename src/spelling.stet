@@ -94,8 +94,17 @@ pub fn read(typed: Str) -> List<Letter> {
 fn symbol_of(grapheme: Str) -> Char {
   if is_question_mark(grapheme.char_list()[0]) { return '?' }
 
-  // The compatibility form puts the base letter first, and turns a full-width r into a plain one.
-  unicode.nfkd(grapheme).char_list()[0]
+  // The compatibility form takes the accents off, and turns a full-width r into a plain one. But it
+  // also spells ™ out as two letters, and puts a lone accent on a space, so those stay as they are.
+  whole = unicode.nfc(grapheme).char_list()[0]
+  pieces = unicode.nfkd("{whole}").char_list()
+  base = pieces[0]
+  is_one_letter = pieces.all(piece => piece == base or is_mark(piece))
+  if is_one_letter and base.is_space() == whole.is_space() { base } else { whole }
+}
+
+fn is_mark(piece: Char) -> Bool {
+  unicode.category(piece) is :nonspacing_mark | :spacing_mark | :enclosing_mark
 }
 
 table is_question_mark(typed: Char) -> Bool {
