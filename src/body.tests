@@ -206,3 +206,10 @@ test "the body has the head's coat in every pose" {
     for at in 0..3 { expect count_near(coat, posed.stretch(at).origin, 25) > 300 }
   }
 }
+
+test "past 60 letters, a w keeps its wing when the letter beside it changes" {
+  neighbor = each("p", "e", "s", "v", "x", "c")
+  typed = "e".repeat(10) + "w" + neighbor + "e".repeat(108)
+  expect (neighbor, painted(headless(typed, standing(120)), pens.blue).size > 100)
+    == (neighbor, true)
+}
