@@ -80,7 +80,8 @@ fn lay_out(creature: Creature, pose: Pose) -> List<Stretch> {
     }
   }
 
-  // At any length no r, o or capital is lost among the letters that share its stretch.
+  // At any length no kind of part, and no capital, is lost among the letters that share its
+  // stretch.
   claim every at, run in runs.split(creature.parts.size, 60) {
     stands_for(result[at], creature.parts[run.first..run.end], is_loud(pose, run.first))
   }
@@ -120,9 +121,10 @@ spec fn is_loud(pose: Pose, letter: Int) -> Bool {
   pose.sounding is some(loud) and loud.first <= letter < loud.end
 }
 
-// Whether the stretch shows one of these parts, and every ruffle, belly and swelling among them.
+// Whether the stretch shows every kind of part among these and no other, and any swelling.
 spec fn stands_for(stretch: Stretch, parts: [Part], is_going_off: Bool) -> Bool {
   parts.any(part => part.symbol == stretch.part.symbol and part.feature == stretch.part.feature)
+    and parts.all(part => part.feature == stretch.part.feature or part.feature is :ruffle | :belly)
     and stretch.has_ruffle == parts.any(part => part.feature == :ruffle)
     and stretch.has_belly == parts.any(part => part.feature == :belly)
     and stretch.part.is_swollen == parts.any(part => part.is_swollen)
