@@ -2,8 +2,8 @@
 
 ## Open questions
 - **How should each r get a ruffle past 60 letters?** A frame has room for 60 stretches of body, so
-  rule 3 can't be met letter by letter there. A shared stretch has a ruffle if any of its letters is
-  an r, a belly if any is an o, and swells if any is a capital. So two r's on one stretch share a
+  rule 3 can't be met letter by letter there. A shared stretch has one of each kind of part among
+  its letters, and swells if any is a capital. So two r's on one stretch share a
   ruffle, and on a crowded body one part may cover another. The alternatives are larger frames, or
   refusing such a spelling, which breaks rule 4.
 - **Should the face depend on the spelling?** Then changing one letter would change more than that
@@ -16,7 +16,7 @@
 1. The same spelling and seed always give me the same sheet.
 2. If I change one letter, only that part of my creature changes.
 3. Each r is a ruffle and each o a round belly, capitals swell, and a question mark curls the tail.
-   Past 60 letters, those on one stretch share its ruffle, belly and swelling (see above).
+   Past 60 letters, those on one stretch share its parts and its swelling (see above).
 4. Whatever I type gets a face, and it's the same creature with the same face in every frame.
 5. The sound goes down the body from head to tail, and no letter is skipped or sounded twice.
 6. Ink is darker where strokes overlap, and the coloring misses the edges.

@@ -34,7 +34,7 @@ It's a binary PPM, six frames wide, and each frame is 600 by 400 pixels. From th
 | **h** tuft of hair | **p** pom-pom | **x** sticking plaster | **capitals** swell |
 
 A spelling can be any length. Past 29 letters, some go off together. Past 60, neighbors share a
-stretch of body, which shows one of them, and also the ruffle, belly or swelling of any other.
+stretch of body, which has one of each kind of part among them, and swells if any is a capital.
 
 ## What's proved, and what's tested
 Proved, for every spelling and seed:
@@ -43,9 +43,9 @@ Proved, for every spelling and seed:
   curls is the number of question marks. A letter's part doesn't depend on any other letter, and the
   face, ears, coat and tail tip depend on none.
 - **The plan of the body,** in any pose, has a stretch for each letter up to 60, with that letter's
-  part. A stretch is marked to bulge just when its letter is a capital or is going off. Past 60, it's
-  marked for a ruffle, a belly or a swelling just when one of its letters calls for that, and goes
-  off with the first of them.
+  part. A stretch is marked to bulge just when its letter is a capital or is going off. Past 60, it has
+  every kind of part among its letters and none that isn't theirs. It's marked to bulge just when one
+  of them is a capital, or the first is going off.
 - **The list of frames** tells the story in the order above, fills its rows, and sounds every letter
   once, from first to last. Up to 29 letters each get a frame of their own.
 - **The sheet** is a PPM header and exactly the pixels that it promises, and has each frame of that

@@ -10,11 +10,14 @@ import ./pens { Pen }
 import ./pose { Pose, floor_y, girth, max_stretches }
 import ./runs
 import ./sketch { Sketch }
+import ./spelling { Feature }
 import ./trimmings
 
-// One stretch of body where it lies, at its own size. If several letters share it, it has one's
-// part, and also the ruffle or the belly of any other.
-data Stretch { part: Part, place: Place, has_ruffle: Bool, has_belly: Bool, is_bulging: Bool }
+// One stretch of body where it lies, at its own size. If several letters share it, it has one part
+// of each kind among them.
+data Stretch { parts: List<Part>, place: Place, is_bulging: Bool }
+
+fn Stretch.has(self, feature: Feature) -> Bool { @parts.any(part => part.feature == feature) }
 
 pub fn draw(edit sketch: Sketch, creature: Creature, pose: Pose) {
   draw_from_neck(edit sketch, creature, pose)
@@ -32,33 +35,40 @@ pub fn draw_from_neck(edit sketch: Sketch, creature: Creature, pose: Pose) {
 
   var outlines: List<List<Point>> = [trunk(stretches, pose)]
   for stretch in stretches {
-    trimmings.draw_behind(edit sketch, stretch.part, stretch.place, fine_pen)
-    outlines += trimmings.bulges(stretch.part, stretch.place)
+    for part in stretch.parts {
+      trimmings.draw_behind(edit sketch, part, stretch.place, fine_pen)
+      outlines += trimmings.bulges(part, stretch.place)
+    }
+
     if stretch.is_bulging { outlines.push(stretch.place.oval(0, 0, 29, girth)) }
   }
 
   sketch.merged(outlines, coat, pen)
 
-  // Another letter's ruffle goes under the rest, or a very long growl would be nothing but ruffles.
-  for stretch in reverse stretches {
-    if stretch.has_ruffle and stretch.part.feature != :ruffle {
-      ruffle = Part { ..stretch.part, feature: :ruffle }
-      trimmings.draw_over(edit sketch, ruffle, stretch.place, fine_pen)
-    }
+  for at, stretch in reverse stretches {
+    if is_under_belly(stretch, at) { draw_over(edit sketch, stretch, fine_pen) }
   }
 
   for stretch in reverse stretches {
-    if stretch.has_belly { draw_belly(edit sketch, stretch.place, coat, pen) }
+    if stretch.has(:belly) { draw_belly(edit sketch, stretch.place, coat, pen) }
   }
 
-  for stretch in reverse stretches {
-    trimmings.draw_over(edit sketch, stretch.part, stretch.place, fine_pen)
+  for at, stretch in reverse stretches {
+    if not is_under_belly(stretch, at) { draw_over(edit sketch, stretch, fine_pen) }
   }
 
   // The tail always rises, even from the upside-down rump of a creature that's curled up.
   rump = pose.spine.place(pose.spine.length() - 3).origin
   side = if pose.spine.place(pose.spine.length()).across.x < -0.5 { -1.0 } else { 1.0 }
   draw_tail(edit sketch, Place.at(rump.x, rump.y).stretched(side, 1).turned(pose.wag), creature)
+}
+
+// Bellies and the parts that share their stretches take turns to be on top, in bands along the
+// body. Otherwise a very long growl would be all bellies, or have none.
+fn is_under_belly(stretch: Stretch, at: Int) -> Bool { stretch.has(:belly) and at % 10 >= 3 }
+
+fn draw_over(edit sketch: Sketch, stretch: Stretch, pen: Pen) {
+  for part in stretch.parts { trimmings.draw_over(edit sketch, part, stretch.place, pen) }
 }
 
 fn draw_belly(edit sketch: Sketch, place: Place, coat: Color, pen: Pen) {
@@ -75,7 +85,7 @@ fn lay_out(creature: Creature, pose: Pose) -> List<Stretch> {
   // that letter is a capital or is going off.
   claim if creature.parts.size <= 60 {
     every at, part in creature.parts {
-      result[at].part == Part { ..part, quirk: result[at].part.quirk }
+      result[at].parts == [as_drawn(part)]
         and result[at].is_bulging == (part.is_swollen or is_loud(pose, at))
     }
   }
@@ -99,19 +109,14 @@ fn lay_out(creature: Creature, pose: Pose) -> List<Stretch> {
     }
 
     parts = creature.parts[run.first..run.end]
-    part = blend(parts)
+    is_swollen = parts.any(part => part.is_swollen)
     is_sounding = pose.sounding is some(loud) and loud.first <= run.first < loud.end
-    size = (if part.is_swollen { 1.42 } else { 1.0 }) * (if is_sounding { 1.35 } else { 1.0 })
+    size = (if is_swollen { 1.42 } else { 1.0 }) * (if is_sounding { 1.35 } else { 1.0 })
 
     // It swells more upward than lengthways, so as not to hide its neighbors.
     place = pose.stretch(at).scaled(pose.build.scale).stretched(size.sqrt(), size * pose.swell)
-    stretches.push(Stretch {
-      part,
-      place,
-      has_ruffle: parts.any(one => one.feature == :ruffle),
-      has_belly: parts.any(one => one.feature == :belly),
-      is_bulging: part.is_swollen or is_sounding,
-    })
+    is_bulging = is_swollen or is_sounding
+    stretches.push(Stretch { parts: one_of_each_kind(parts), place, is_bulging })
   }
 
   stretches
@@ -121,27 +126,36 @@ spec fn is_loud(pose: Pose, letter: Int) -> Bool {
   pose.sounding is some(loud) and loud.first <= letter < loud.end
 }
 
-// Whether the stretch shows every kind of part among these and no other, and any swelling.
+// Whether the stretch has every kind of part among these, and nothing that isn't one of theirs. One
+// capital among them is enough to make it bulge.
 spec fn stands_for(stretch: Stretch, parts: [Part], is_going_off: Bool) -> Bool {
-  parts.any(part => part.symbol == stretch.part.symbol and part.feature == stretch.part.feature)
-    and parts.all(part => part.feature == stretch.part.feature or part.feature is :ruffle | :belly)
-    and stretch.has_ruffle == parts.any(part => part.feature == :ruffle)
-    and stretch.has_belly == parts.any(part => part.feature == :belly)
-    and stretch.part.is_swollen == parts.any(part => part.is_swollen)
-    and stretch.is_bulging == (stretch.part.is_swollen or is_going_off)
+  has_each_kind(stretch.parts, parts)
+    and stretch.is_bulging == (parts.any(part => part.is_swollen) or is_going_off)
 }
 
-// Letters that share a stretch all have a say in which of them it shows, and in how it leans. One
-// capital among them is enough to swell it.
-fn blend(parts: [Part]) -> Part {
-  claim parts.any(part => part.symbol == result.symbol and part.feature == result.feature)
-  claim result.is_swollen == parts.any(part => part.is_swollen)
-
-  var quirk: u64 = 0
-  for part in parts { quirk = splitmix.mix(quirk +% part.quirk) }
-  is_swollen = parts.any(part => part.is_swollen)
-  Part { ..parts[Int(quirk % u64(parts.size))], is_swollen, quirk }
+spec fn has_each_kind(shown: [Part], parts: [Part]) -> Bool {
+  parts.all(part => shown.any(one => one.feature == part.feature))
+    and shown.all(one => parts.any(part => one == as_drawn(part)))
 }
+
+// The first letter of each kind stands for the rest, so no letter has a say in another kind's part.
+fn one_of_each_kind(parts: [Part]) -> List<Part> {
+  claim has_each_kind(result, parts)
+  claim if parts.size == 1 { result == [as_drawn(parts[0])] }
+
+  var shown = List<Part>()
+  for at, part in parts {
+    invariant has_each_kind(shown, parts[..at])
+
+    if not shown.any(one => one.feature == part.feature) { shown.push(as_drawn(part)) }
+  }
+
+  shown
+}
+
+// The body mixes a part's quirk once more. Without that, every creature's ruffles and patches would
+// change color.
+fn as_drawn(part: Part) -> Part { Part { ..part, quirk: splitmix.mix(part.quirk) } }
 
 // A tube around the spine, which pinches in at each waist and is rounded at both ends.
 fn trunk(stretches: [Stretch], pose: Pose) -> List<Point> {
@@ -152,7 +166,7 @@ fn trunk(stretches: [Stretch], pose: Pose) -> List<Point> {
     distance = length * fraction(step, 240)
     along = (distance - start) / (end - start) * F64(stretches.size)
     var radius = girth * pose.build.scale * pose.swell
-    if stretches.get(geometry.whole(along)) is some(here) and here.part.feature == :waist {
+    if stretches.get(geometry.whole(along)) is some(here) and here.has(:waist) {
       radius *= 1 - 0.6 * (pi * along).sin().powi(2)
     }
 

@@ -171,6 +171,13 @@ test "past 60 letters, a lone r, o or capital still shows on the stretch that it
   check_letters_show(at, count, stretch, standing(count))
 }
 
+test "where every stretch has both an r and an o, there are ruffles and bellies to see" {
+  typed = each("ro".repeat(60), "or".repeat(60), "abcdefghijklmnopqrstuvwxyz".repeat(60))
+  picture = headless(typed, standing(typed.size))
+  expect painted(picture, pens.red).size > 50
+  expect painted(picture, pens.cream).size > 200
+}
+
 test "an r, an o and a capital show in every pose" {
   set_time_limit(120s)
   (at, count) = each((1, 4), (9, 17))

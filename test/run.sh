@@ -17,8 +17,9 @@ expect_whole_ppm() {
 expect_whole_ppm saved.ppm
 cmp printed.ppm saved.ppm
 
-# Linux allows one argument up to 128 KB. A growl that long still gets a whole sheet.
-longest=$(yes 'grrRRoOwl?' | tr -d '\n' | head -c 131000)
+# Linux allows one argument up to 128 KB. A growl that long still gets a whole sheet, even with
+# every kind of part on every stretch.
+longest=$(yes 'grrRRoOwl? abcdefhijkmnpqstuvxyz!.7' | tr -d '\n' | head -c 131000)
 "$PROGRAM" "$longest" --out longest.ppm
 expect_whole_ppm longest.ppm
 
