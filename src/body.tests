@@ -220,3 +220,8 @@ test "past 60 letters, a w keeps its wing when the letter beside it changes" {
   expect (neighbor, painted(headless(typed, standing(120)), pens.blue).size > 100)
     == (neighbor, true)
 }
+
+test "a u, a g or a j shows between two capital O's" {
+  symbol = each("u", "g", "j")
+  expect differences(portrait("mmwooO{symbol}Ooop"), portrait("mmwooO-Ooop")).size > 400
+}
