@@ -225,3 +225,23 @@ test "a u, a g or a j shows between two capital O's" {
   symbol = each("u", "g", "j")
   expect differences(portrait("mmwooO{symbol}Ooop"), portrait("mmwooO-Ooop")).size > 400
 }
+
+// The letters whose part stands out from the back, or hangs from the underside.
+const standing_out = "abcdfghijklmnpqrtuwyz!"
+
+test "up to 12 letters, what stands out from the body shows wherever it is among bellies" {
+  set_time_limit(120s)
+  (count, belly) = each((3, "O"), (8, "o"), (8, "O"), (12, "O"))
+  posed = standing(count)
+  area = posed.build.scale * posed.build.scale
+  for at in 0..count {
+    (before, after) = (belly.repeat(at), belly.repeat(count - at - 1))
+    plain = portrait(before + "e" + after)
+    place = posed.stretch(at)
+    for symbol in standing_out.chars {
+      showing = differences(portrait("{before}{symbol}{after}"), plain)
+        .count(spot => (spot - place.origin).dot(place.down).abs() > 36 * posed.build.scale)
+      expect (symbol, at, F64(showing) > 300 * area) == (symbol, at, true)
+    }
+  }
+}
