@@ -49,9 +49,7 @@ pub fn draw_from_neck(edit sketch: Sketch, creature: Creature, pose: Pose) {
     if is_under_belly(stretch, at) { draw_over(edit sketch, stretch, fine_pen) }
   }
 
-  for stretch in reverse stretches {
-    if stretch.has(:belly) { draw_belly(edit sketch, stretch.place, coat, pen) }
-  }
+  draw_bellies(edit sketch, stretches, coat, pen)
 
   for at, stretch in reverse stretches {
     if not is_under_belly(stretch, at) { draw_over(edit sketch, stretch, fine_pen) }
@@ -69,6 +67,21 @@ fn is_under_belly(stretch: Stretch, at: Int) -> Bool { stretch.has(:belly) and a
 
 fn draw_over(edit sketch: Sketch, stretch: Stretch, pen: Pen) {
   for part in stretch.parts { trimmings.draw_over(edit sketch, part, stretch.place, pen) }
+}
+
+// A belly is wider than its stretch, so it has to go around its neighbors' low parts.
+fn draw_bellies(edit sketch: Sketch, stretches: [Stretch], coat: Color, pen: Pen) {
+  without_bellies = copy sketch.canvas
+  var clearances = List<List<Point>>()
+  for stretch in reverse stretches {
+    if stretch.has(:belly) {
+      draw_belly(edit sketch, stretch.place, coat, pen)
+    } else {
+      for part in stretch.parts { clearances += trimmings.clearance(part, stretch.place) }
+    }
+  }
+
+  sketch.restore(clearances, without_bellies)
 }
 
 fn draw_belly(edit sketch: Sketch, place: Place, coat: Color, pen: Pen) {

@@ -87,15 +87,33 @@ fn Canvas.drag(edit self, from: Dab, to: Dab, edit wet: List<Int>) {
 
 // Leaves bare paper inside the outlines, as if whatever is behind them had been drawn around them.
 pub fn Canvas.clear(edit self, outlines: [List<Point>]) {
+  for at in @pixels_inside(outlines) {
+    @pixels[at] = paper.red
+    @pixels[at + 1] = paper.green
+    @pixels[at + 2] = paper.blue
+  }
+}
+
+// Puts back what was inside the outlines, as if everything since had been drawn around them.
+pub fn Canvas.restore(edit self, outlines: [List<Point>], earlier: Canvas) {
+  require earlier.width == @width and earlier.height == @height
+
+  for at in @pixels_inside(outlines) {
+    for byte in at..at + 3 { @pixels[byte] = earlier.pixels[byte] }
+  }
+}
+
+// The index of each one's first byte.
+fn Canvas.pixels_inside(self, outlines: [List<Point>]) -> List<Int> {
+  var found = List<Int>()
   box = geometry.bounds(outlines)
   for y in box.low.y.to_int_clamped(0, @height)..(box.high.y + 1).to_int_clamped(0, @height) {
     for span in geometry.spans(outlines, F64(y)) {
       for x in max(whole(span.from) + 1, 0)..min(whole(span.to) + 1, @width) {
-        at = (y * @width + x) * 3
-        @pixels[at] = paper.red
-        @pixels[at + 1] = paper.green
-        @pixels[at + 2] = paper.blue
+        found.push((y * @width + x) * 3)
       }
     }
   }
+
+  found
 }

@@ -50,3 +50,13 @@ test "going over a stroke again darkens it, in each color of ink" {
     expect canvas.wetness.all(wetness => wetness == 0)
   }
 }
+
+test "restoring undoes later strokes inside the outline, and only there" {
+  var canvas = Canvas.new(40, 40)
+  canvas.stroke(dabs([(0, 20), (40, 20)]), blue)
+  earlier = copy canvas
+  canvas.stroke(dabs([(0, 20), (40, 20)]), blue)
+  canvas.restore([Place.at(0, 0).circle(35, 20, 15)], earlier)
+  expect canvas.color_at(30, 20) == earlier.color_at(30, 20)
+  expect canvas.color_at(10, 20).red < earlier.color_at(10, 20).red
+}

@@ -57,6 +57,10 @@ pub fn Sketch.clear(edit self, outlines: [List<Point>]) {
   @canvas.clear(outlines.map(outline => @wobbled(outline + outline.first_items(1))))
 }
 
+pub fn Sketch.restore(edit self, outlines: [List<Point>], earlier: Canvas) {
+  @canvas.restore(outlines.map(outline => @wobbled(outline + outline.first_items(1))), earlier)
+}
+
 // Something solid, which hides what's behind it.
 pub fn Sketch.shape(edit self, outline: List<Point>, fill: Color?, pen: Pen = pens.outline) {
   @clear([outline])

@@ -18,12 +18,32 @@ pub fn bulges(part: Part, place: Place) -> List<List<Point>> {
   }
 }
 
+// The space that a neighbor's belly has to leave around a part which is low enough to get lost
+// behind it. It's all outside the trunk.
+pub fn clearance(part: Part, place: Place) -> List<List<Point>> {
+  back = root_on_back(part, place)
+  match part.feature {
+    :sag => [place.moved(0, 22).arc(30, 37, 0.3, pi - 0.3)]
+    :gullet => [place.curve([(-24, 33), (-26, 47), (0, 64), (25, 47), (23, 33)])]
+    :bell => [place.curve([(-10, 33), (-14, 47), (-20, 61), (0, 68), (20, 61), (14, 47), (10, 33)])]
+    :horn => [back.curve([(-16, -3), (-12, -19), (3, -35), (13, -17), (16, -3)])]
+    :spikes => [
+      back.path([(-28, -3), (-20, -30), (-10, -9), (0, -38), (10, -9), (20, -30), (28, -3)]),
+    ]
+    else => []
+  }
+}
+
+fn root_on_back(part: Part, place: Place) -> Place {
+  place.moved(0, -30).turned(0.14 * jitter(part.quirk, 1))
+}
+
 // The things that sprout from behind the trunk, which then hides their roots.
 pub fn draw_behind(edit sketch: Sketch, part: Part, place: Place, pen: Pen) {
   // The tallest things swell less than their stretch does, or they'd poke out of the frame.
   is_tall = part.feature is :bubbles | :feather | :antenna | :leaf | :antler
   size = if is_tall and part.is_swollen { 0.76 } else { 1.0 }
-  back = place.moved(0, -30).turned(0.14 * jitter(part.quirk, 1)).scaled(size)
+  back = root_on_back(part, place).scaled(size)
   match part.feature {
     :bubbles => for (x, y, radius) in [(12.0, -50.0, 7.0), (-8, -33, 10), (4, -8, 15)] {
       sketch.shape(back.circle(x, y, radius), pens.blue, pen)
