@@ -245,3 +245,8 @@ test "up to 12 letters, what stands out from the body shows wherever it is among
     }
   }
 }
+
+test "a capital L has a larger leaf than a small l" {
+  expect painted(portrait("eLe"), pens.green).size
+    > painted(portrait("ele"), pens.green).size * 13 / 10
+}
