@@ -250,3 +250,25 @@ test "a capital L has a larger leaf than a small l" {
   expect painted(portrait("eLe"), pens.green).size
     > painted(portrait("ele"), pens.green).size * 13 / 10
 }
+
+// The area of a box around the part of a growl's middle letter, when it's drawn by itself.
+fn area_of_part(symbol: Str, count: Size) -> Int {
+  growler = creature.grow(spelling.read(lone(symbol, count / 2, count)), 1)
+  stretch = lay_out(growler, standing(count))[count / 2]
+  var page = Sketch.new(600, 400, 1)
+  trimmings.draw_behind(edit page, stretch.parts[0], stretch.place, pens.detail)
+  draw_over(edit page, stretch, pens.detail)
+  for bulge in trimmings.bulges(stretch.parts[0], stretch.place) { page.shape(bulge, pens.pink) }
+  if stretch.has(:belly) {
+    draw_belly(edit page, stretch.place, pens.pink, pens.outline)
+  }
+
+  box = geometry.bounds([inked(page.canvas)])
+  geometry.whole((box.high.x - box.low.x) * (box.high.y - box.low.y))
+}
+
+test "every capital's part is larger than its small letter's" {
+  (small, count) = (each("abcdefghijklmnopqrstuvwxyz".char_list()), each(1, 7, 16))
+  (plain, swollen) = (area_of_part("{small}", count), area_of_part("{small}".upper_ascii(), count))
+  expect swollen > plain * 12 / 10
+}
