@@ -29,8 +29,8 @@
 - Adding or removing a letter may resize the whole body. Swapping one for another never does.
 - Besides its part, a letter owns its handwritten copy above the growl. A question mark, wherever
   it's typed, also owns the tail's curl, and each further one winds it tighter.
-- The creature stays inside its frame, so a capital's bubbles, feather, antenna, leaf or antler
-  hardly grows, though its stretch of body swells.
+- The creature stays inside its frame, so a capital's bubbles, feather, antenna, leaf or antler is
+  drawn smaller in any frame where it would reach the edge.
 - The handwriting shows the last 18 letters heard, with a squiggle for any that it has no glyph for.
 - An empty spelling is refused, with exit code 2. So is printing the sheet to a terminal.
 - `--out` replaces its file, all or nothing. If the output can't be written, the exit code is 1.

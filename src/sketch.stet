@@ -14,6 +14,14 @@ pub fn Sketch.new(width: Size, height: Size, seed: u64) -> Sketch {
   Sketch { canvas: Canvas.new(width, height), seed }
 }
 
+// Whether a shape with these corners stays on the paper, with its wobble and its stray coloring.
+pub fn Sketch.has_room_for(self, corners: [Point]) -> Bool {
+  margin = point(12, 12)
+  size = point(F64(@canvas.width), F64(@canvas.height))
+  room = geometry.Bounds { low: margin, high: size - margin }
+  corners.all(corner => room.has(corner))
+}
+
 // A number from -1 to 1, which is always the same for one seed and key.
 pub fn jitter(seed: u64, key: Int) -> F64 {
   F64(splitmix.mix(splitmix.mix(seed) +% u64.wrap(key)) >> 40) / F64(1 << 23) - 1

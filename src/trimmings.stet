@@ -38,12 +38,16 @@ fn root_on_back(part: Part, place: Place) -> Place {
   place.moved(0, -30).turned(0.14 * jitter(part.quirk, 1))
 }
 
+// A box around the top of any of the tallest things.
+const tall_corners: List<(F64, F64)> = [(-20, -20), (-20, -64), (26, -64), (26, -20)]
+
 // The things that sprout from behind the trunk, which then hides their roots.
 pub fn draw_behind(edit sketch: Sketch, part: Part, place: Place, pen: Pen) {
-  // The tallest things swell less than their stretch does, or they'd poke out of the frame.
+  // The tallest things swell less than their stretch does, where they'd poke out of the frame.
+  root = root_on_back(part, place)
   is_tall = part.feature is :bubbles | :feather | :antenna | :leaf | :antler
-  size = if is_tall and part.is_swollen { 0.76 } else { 1.0 }
-  back = root_on_back(part, place).scaled(size)
+  is_cramped = is_tall and part.is_swollen and not sketch.has_room_for(root.path(tall_corners))
+  back = if is_cramped { root.scaled(0.76) } else { root }
   match part.feature {
     :bubbles => for (x, y, radius) in [(12.0, -50.0, 7.0), (-8, -33, 10), (4, -8, 15)] {
       sketch.shape(back.circle(x, y, radius), pens.blue, pen)
