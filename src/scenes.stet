@@ -33,6 +33,9 @@ pub fn draw(edit sketch: Sketch, creature: Creature, frame: Frame) {
   claim before body.draw_from_neck(_, drawn, _) { drawn == creature }
   claim before face.draw(_, _, looks, _) { looks == creature.looks }
 
+  // What it writes is this creature's own spelling.
+  claim before marks.draw_growl(_, parts, _, _) { parts == creature.parts }
+
   posed = pose_in(frame, creature.parts.size)
   props.draw_floor(edit sketch)
   match frame {
