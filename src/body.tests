@@ -38,6 +38,23 @@ test "a question mark anywhere curls the tail, and a second curls it tighter" {
   expect differences(portrait(a), portrait(b)).count(spot => spot.x > rump_x) > 500
 }
 
+test "a tail keeps its own tip, straight or curled" {
+  growler = creature.grow(spelling.read(each("eee", "ee?")), 1)
+  pictures = creature.TailTip.all.map(tail_tip => {
+    var page = Sketch.new(600, 400, 1)
+    draw(
+      edit page,
+      Creature { ..growler, looks: creature.Looks { ..growler.looks, tail_tip } },
+      standing(3),
+    )
+    page.canvas
+  })
+
+  for at, picture in pictures {
+    for other in pictures[..at] { expect differences(picture, other).size > 100 }
+  }
+}
+
 test "every feature looks different from every other" {
   pictures = "abcdefghijklmnopqrstuvwxyz?! .7".char_list().map(symbol => portrait("e{symbol}e"))
   middle = standing(3).stretch(1).origin

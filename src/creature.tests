@@ -20,3 +20,12 @@ test "a few dozen seeds reach every coat and every kind of ear" {
 test "a question mark from an Arabic, Spanish or emoji keyboard curls the tail" {
   expect grown(each("grrrp؟", "¿grrrp", "grrrp❓", "grrrp⁉️")).tail_curls == 1
 }
+
+// People keep their spellings and seeds, so a later version has to grow the same creatures.
+test "a spelling and a seed give the creature that they always have" {
+  expect grown("rO", 1).looks
+    == Looks { coat: :lilac, ears: :feelers, eyes: :round, tail_tip: :bobble, has_tooth: true }
+  expect grown("rO", u64.max_value()).looks
+    == Looks { coat: :apricot, ears: :feelers, eyes: :tall, tail_tip: :tuft, has_tooth: false }
+  expect grown("rO", 6).parts.map(part => part.quirk) == [14848758021427507317, 8944594072278753336]
+}

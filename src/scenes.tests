@@ -396,6 +396,14 @@ test "swapping any letter for any other changes only its part" (count: Length, s
   _ = check_swap_stays_put(typed[..count], rng.below(count), typed[count..], seed, frame)
 }
 
+test "with every kind of part on every stretch, it still shows its face and fits its frame" {
+  set_time_limit(120s)
+  growler = creature.grow(spelling.read(keys.repeat(60)), 1)
+  frame = each(Frame.peeking(0), :holding_breath(5), :comforted(3), :comforted(5))
+  check_face_shows_in(frame, growler, 1)
+  check_fits_in(frame, growler, 1)
+}
+
 test "any mash of keys, with any seed, shows its face and fits its frame" (
   count: Length,
   seed: u64,

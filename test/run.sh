@@ -11,8 +11,8 @@ expect_whole_ppm() {
 
 [ "$("$PROGRAM" grrrp --parts | grep -c ruffle)" = 3 ]
 
-# Two runs agree, whether they print or save.
-"$PROGRAM" grrrp > printed.ppm
+# Two runs agree, whether they print or save, and the seed is 1 unless you choose.
+"$PROGRAM" grrrp --seed 1 > printed.ppm
 "$PROGRAM" grrrp --out saved.ppm
 expect_whole_ppm saved.ppm
 cmp printed.ppm saved.ppm
