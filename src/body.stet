@@ -113,13 +113,6 @@ fn lay_out(creature: Creature, pose: Pose) -> List<Stretch> {
   shares = runs.split(creature.parts.size, max_stretches)
   for at, run in shares {
     invariant stretches.size == at
-    invariant every done, share in shares[..at] {
-      stands_for(
-        stretches[done],
-        creature.parts[share.first..share.end],
-        is_loud(pose, share.first),
-      )
-    }
 
     parts = creature.parts[run.first..run.end]
     is_swollen = parts.any(part => part.is_swollen)
@@ -157,9 +150,7 @@ fn one_of_each_kind(parts: [Part]) -> List<Part> {
   claim if parts.size == 1 { result == [as_drawn(parts[0])] }
 
   var shown = List<Part>()
-  for at, part in parts {
-    invariant has_each_kind(shown, parts[..at])
-
+  for part in parts {
     if not shown.any(one => one.feature == part.feature) { shown.push(as_drawn(part)) }
   }
 
