@@ -3,9 +3,13 @@
 ## Open questions
 - **How should each r get a ruffle past 60 letters?** A frame has room for 60 stretches of body, so
   rule 3 can't be met letter by letter there. A shared stretch has one of each kind of part among
-  its letters, and swells if any is a capital. So two r's on one stretch share a
-  ruffle, and on a crowded body one part may cover another. The alternatives are larger frames, or
-  refusing such a spelling, which breaks rule 4.
+  its letters, and swells with all of them if any is a capital. So two r's on one stretch share a
+  ruffle, and 120 r's look like 60. The alternatives are larger frames, or refusing such a spelling,
+  which breaks rule 4.
+- **May one part cover another on a crowded body?** It does now. From about 14 letters, a small part
+  in a bend can be wholly hidden by capitals such as A, M, O, R or W, and from about 45 by the body
+  itself. Bellies on both sides can hide a space's waist sooner. Making room would move a part when
+  its neighbor changes, which breaks rule 2, so the alternative is again larger frames.
 - **Should the face depend on the spelling?** Then changing one letter would change more than that
   letter's part. So the face, ears, coat and tail tip come from the seed alone, and two growls with
   one seed look like siblings.
@@ -28,9 +32,11 @@
 - Every script's question mark counts as a ?, and so do ¿, ❓, ⁉ and ‽.
 - Adding or removing a letter may resize the whole body. Swapping one for another never does.
 - Besides its part, a letter owns its handwritten copy above the growl. A question mark, wherever
-  it's typed, also owns the tail's curl, and each further one winds it tighter.
+  it's typed, also owns the tail's curl, and each further one winds it tighter, by less each
+  time.
 - The creature stays inside its frame, so a capital's bubbles, feather, antenna, leaf or antler is
   drawn smaller in any frame where it would reach the edge.
 - The handwriting shows the last 18 letters heard, with a squiggle for any that it has no glyph for.
 - An empty spelling is refused, with exit code 2. So is printing the sheet to a terminal.
 - `--out` replaces its file, all or nothing. If the output can't be written, the exit code is 1.
+  A closed pipe ends the program quietly, with 141.

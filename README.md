@@ -35,22 +35,24 @@ It's a binary PPM, six frames wide, and each frame is 600 by 400 pixels. From th
 
 A spelling can be any length. Past 29 letters, some go off together. Past 60, neighbors share a
 stretch of body, which has one of each kind of part among them, and swells if any is a capital.
+Where the body is crowded, one part can cover another.
 
 ## What's proved, and what's tested
 Proved, for every spelling and seed:
 - **The anatomy** has one part for each letter. A part is a ruffle just when its letter is an r, a
   belly just when it's an o, and swollen just when it was read as a capital. The tail's count of
-  curls is the number of question marks. A letter's part doesn't depend on any other letter, and the
-  face, ears, coat and tail tip depend on none.
+  curls is the number of letters that were read as a question mark. A letter's part doesn't depend
+  on any other letter, and the face, ears, coat and tail tip depend on none.
 - **The plan of the body,** in any pose, has a stretch for each letter up to 60, with that letter's
-  part. A stretch is marked to bulge just when its letter is a capital or is going off. Past 60, it has
-  every kind of part among its letters and none that isn't theirs. It's marked to bulge just when one
-  of them is a capital, or the first is going off.
+  part. A stretch is marked to bulge just when its letter is a capital or is going off. Past 60, it
+  has every kind of part among its letters and none that isn't theirs. It's marked to bulge just
+  when one of them is a capital, or the first is going off.
 - **The list of frames** tells the story in the order above, fills its rows, and sounds every letter
   once, from first to last. Up to 29 letters each get a frame of their own.
 - **The sheet** is a PPM header and exactly the pixels that it promises, and has each frame of that
   list, as it was drawn, in reading order.
-- **A scene** calls for one body and one face, and both belong to the creature that it was given.
+- **A scene** calls for one body and one face, and both belong to the creature that it was given. So
+  does any spelling that it writes.
 - **The handwriting,** given the letters that are going off, calls for the last 18 up to there, in
   order, and for the red pen on just those that are going off.
 - **A stroke** never lightens a pixel. The formula that lays ink on one darkens each of its red,
@@ -65,15 +67,18 @@ like or whether something covers it. That's only tested, mostly on pixels:
   their frames.
 - In every pose a ruffle, a belly, a swelling and a curl are drawn, and the creature keeps its coat,
   ears and eyes. The face shows, and the creature fits its frame, for chosen and random spellings.
+- Every capital's part is larger than its small letter's, on a standing creature of 1, 7 or 16
+  letters. On one of 3, 8 or 12, a part that stands out from the body still shows among bellies.
 - The bulge, the jump, the rings and the red letters follow the sound from head to tail.
 - A changed letter changes only the pixels near its part and its handwritten copy, and for a
   question mark the tail. That's tried on chosen and random spellings of 1 to 150 letters.
 - Crossing strokes are darker, and the coloring misses its edges.
 
-Splitting the text into letters and telling which are capitals are only tested too. So is the
-command: its messages, a full disk, a kill or a power loss while it saves, and the longest spelling
-that Linux can pass.
+Splitting the text into letters and telling which are capitals or question marks are only tested
+too. So is the command: its messages, a full disk, a kill or a power loss while it saves, and the
+longest spelling that Linux can pass. A few chosen seeds test that a later version grows the same
+creatures.
 
 Indexes, arithmetic, each frame's size, and that a pose has the right number of stretches for its
-creature are checked at run time. A failed check would stop the program before it wrote anything, and
-no proof rules that out. Whether you'd want to feed it was judged by eye.
+creature are checked at run time. A failed check would stop the program before it wrote anything,
+and no proof rules that out. Whether you'd want to feed it was judged by eye.
