@@ -8,6 +8,7 @@ that made it.
     tmp/growl grrrp --out tmp/grrrp.ppm
     tmp/growl 'mmwooOOOoop?' --seed 6 > tmp/moop.ppm
     tmp/growl 'blOrp!' --parts              # lists what each letter becomes
+    tmp/growl grrrp --cues                  # lists where each frame is, and when it's up
 
 The spelling makes the body, a stretch for each letter. The seed, which is 1 unless you choose,
 makes the face, the ears, the coat and the tip of the tail.
@@ -36,6 +37,14 @@ It's a binary PPM, six frames wide, and each frame is 600 by 400 pixels. From th
 A spelling can be any length. Past 29 letters, some go off together. Past 60, neighbors share a
 stretch of body, which has one of each kind of part among them, and swells if any is a capital.
 Where the body is crowded, one part can cover another.
+
+## The cues
+`--cues` gives a line for each frame, in reading order: its number, its left and top in pixels, its
+start and length in milliseconds, and its scene. A growl frame adds its first and last letters.
+
+    20 600 1200 4660 160 growl 2-2
+
+The scenes are `peek`, `tiptoe`, `hold`, `growl`, `mortified` and `comfort`.
 
 ## What's proved, and what's tested
 Proved, for every spelling and seed:

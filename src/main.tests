@@ -69,3 +69,135 @@ test "the list of parts passes no control character to the terminal" with scenar
       == CommandResult { stdout: "\u{fffd}  a sewn-on patch\n" }
   })
 }
+
+const opening_cues = """
+  1 0 0 0 300 peek
+  2 600 0 300 300 peek
+  3 1200 0 600 300 peek
+  4 1800 0 900 300 peek
+  5 2400 0 1200 300 peek
+  6 3000 0 1500 300 peek
+  7 0 400 1800 150 tiptoe
+  8 600 400 1950 150 tiptoe
+  9 1200 400 2100 150 tiptoe
+  10 1800 400 2250 150 tiptoe
+  11 2400 400 2400 150 tiptoe
+  12 3000 400 2550 150 tiptoe
+  13 0 800 2700 300 hold
+  14 600 800 3000 300 hold
+  15 1200 800 3300 300 hold
+  16 1800 800 3600 300 hold
+  17 2400 800 3900 300 hold
+  18 3000 800 4200 300 hold
+
+  """
+
+const grrrp_cues = """
+  19 0 1200 4500 160 growl 1-1
+  20 600 1200 4660 160 growl 2-2
+  21 1200 1200 4820 160 growl 3-3
+  22 1800 1200 4980 160 growl 4-4
+  23 2400 1200 5140 160 growl 5-5
+  24 3000 1200 5300 300 mortified
+  25 0 1600 5600 500 comfort
+  26 600 1600 6100 500 comfort
+  27 1200 1600 6600 500 comfort
+  28 1800 1600 7100 500 comfort
+  29 2400 1600 7600 500 comfort
+  30 3000 1600 8100 500 comfort
+
+  """
+
+const six_letter_cues = """
+  19 0 1200 4500 160 growl 1-1
+  20 600 1200 4660 160 growl 2-2
+  21 1200 1200 4820 160 growl 3-3
+  22 1800 1200 4980 160 growl 4-4
+  23 2400 1200 5140 160 growl 5-5
+  24 3000 1200 5300 160 growl 6-6
+  25 0 1600 5460 300 mortified
+  26 600 1600 5760 300 mortified
+  27 1200 1600 6060 300 mortified
+  28 1800 1600 6360 300 mortified
+  29 2400 1600 6660 300 mortified
+  30 3000 1600 6960 300 mortified
+  31 0 2000 7260 500 comfort
+  32 600 2000 7760 500 comfort
+  33 1200 2000 8260 500 comfort
+  34 1800 2000 8760 500 comfort
+  35 2400 2000 9260 500 comfort
+  36 3000 2000 9760 500 comfort
+
+  """
+
+const long_cues = """
+  19 0 1200 4500 160 growl 1-1
+  20 600 1200 4660 160 growl 2-2
+  21 1200 1200 4820 160 growl 3-3
+  22 1800 1200 4980 160 growl 4-4
+  23 2400 1200 5140 160 growl 5-5
+  24 3000 1200 5300 160 growl 6-6
+  25 0 1600 5460 160 growl 7-7
+  26 600 1600 5620 160 growl 8-8
+  27 1200 1600 5780 160 growl 9-9
+  28 1800 1600 5940 160 growl 10-10
+  29 2400 1600 6100 160 growl 11-11
+  30 3000 1600 6260 160 growl 12-12
+  31 0 2000 6420 160 growl 13-13
+  32 600 2000 6580 160 growl 14-14
+  33 1200 2000 6740 320 growl 15-16
+  34 1800 2000 7060 160 growl 17-17
+  35 2400 2000 7220 160 growl 18-18
+  36 3000 2000 7380 160 growl 19-19
+  37 0 2400 7540 160 growl 20-20
+  38 600 2400 7700 160 growl 21-21
+  39 1200 2400 7860 160 growl 22-22
+  40 1800 2400 8020 160 growl 23-23
+  41 2400 2400 8180 160 growl 24-24
+  42 3000 2400 8340 160 growl 25-25
+  43 0 2800 8500 160 growl 26-26
+  44 600 2800 8660 160 growl 27-27
+  45 1200 2800 8820 160 growl 28-28
+  46 1800 2800 8980 160 growl 29-29
+  47 2400 2800 9140 320 growl 30-31
+  48 3000 2800 9460 300 mortified
+  49 0 3200 9760 500 comfort
+  50 600 3200 10260 500 comfort
+  51 1200 3200 10760 500 comfort
+  52 1800 3200 11260 500 comfort
+  53 2400 3200 11760 500 comfort
+  54 3000 3200 12260 500 comfort
+
+  """
+
+test "it lists where each frame is and when it's up" with scenarios {
+  with_tool(() => {
+    expect run_command("grrrp --cues") == CommandResult { stdout: opening_cues + grrrp_cues }
+    expect run_command("'grö p❓' --cues --seed 9")
+      == CommandResult { stdout: opening_cues + six_letter_cues }
+
+    expect run_command("'GRRRrrrwoooOOOmmm-blublub-urgh?' --cues")
+      == CommandResult { stdout: opening_cues + long_cues }
+  })
+}
+
+test "the cues can be saved, or read on a terminal" with scenarios {
+  with_tool(() => {
+    expect run_command("grrrp --cues -o cues.txt") == CommandResult {}
+    expect read_file("cues.txt") == opening_cues + grrrp_cues
+    on_terminal = run_command("grrrp --cues", has_terminal: true)
+    expect on_terminal.exit_code == 0 and on_terminal.stdout.contains("4660 160 growl 2-2")
+  })
+}
+
+// Expects exit code 2, a message with these words, and nothing written.
+fn expect_refusal(arguments: Str, out: Str, words: Str) {
+  write_file(out, "the old one")
+  refused = run_command("{arguments} --out {out}")
+  expect refused.exit_code == 2 and refused.stdout == "" and refused.stderr.contains(words)
+  expect read_file(out) == "the old one"
+}
+
+test "it makes only one thing at a time" with scenarios {
+  with_tool(() => expect_refusal("grrrp --cues --parts", "out", "only one of"))
+}
