@@ -46,6 +46,21 @@ start and length in milliseconds, and its scene. A growl frame adds its first an
 
 The scenes are `peek`, `tiptoe`, `hold`, `growl`, `mortified` and `comfort`.
 
+## The sound
+Each letter has a beat of 160 ms, and each kind of part has its own noise. The seed chooses the
+voice: its pitch, its throat, how fast it rolls, and where the bubbles fall.
+
+| | | | |
+|-|-|-|-|
+| **a** swelling aah | **i** thin squeak | **q** quack | **y** falling yowl |
+| **b** boiling bubbles | **j** jingle | **r** wet roll | **z** buzz |
+| **c** creak | **k** two knocks | **s** hiss | **?** rising whoop |
+| **d** dull thud | **l** slosh | **t** three drips | **!** toot |
+| **e** whine | **m** hum | **u** sinking groan | **space** or **-** silence |
+| **f** long puff | **n** nasal honk | **v** deep rattle | **.** or **,** plip |
+| **g** glug-glug | **o** round, smooth moan | **w** opening wah | **anything else** squelches |
+| **h** huff | **p** pop | **x** rip | **capitals** are twice as loud |
+
 ## What's proved, and what's tested
 Proved, for every spelling and seed:
 - **The anatomy** has one part for each letter. A part is a ruffle just when its letter is an r, a
