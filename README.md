@@ -8,6 +8,7 @@ that made it.
     tmp/growl grrrp --out tmp/grrrp.ppm
     tmp/growl 'mmwooOOOoop?' --seed 6 > tmp/moop.ppm
     tmp/growl 'blOrp!' --parts              # lists what each letter becomes
+    tmp/growl grrrp --sound --out tmp/grrrp.wav
     tmp/growl grrrp --cues                  # lists where each frame is, and when it's up
 
 The spelling makes the body, a stretch for each letter. The seed, which is 1 unless you choose,
@@ -47,6 +48,9 @@ start and length in milliseconds, and its scene. A growl frame adds its first an
 The scenes are `peek`, `tiptoe`, `hold`, `growl`, `mortified` and `comfort`.
 
 ## The sound
+`--sound` gives a WAV that's exactly as long as the cues: mono, 16-bit, 44,100 samples a second. It
+takes up to 1000 letters.
+
 Each letter has a beat of 160 ms, and each kind of part has its own noise. The seed chooses the
 voice: its pitch, its throat, how fast it rolls, and where the bubbles fall.
 

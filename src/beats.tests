@@ -1,8 +1,5 @@
-import ./listening { above, envelope, flutter_rate, loudness, pitch }
+import ./listening { above, envelope, every_kind, flutter_rate, loudness, pitch }
 import ./spelling
-
-// A letter of each kind, but for a waist.
-const every_kind = "abcdefghijklmnopqrstuvwxyz?!.7"
 
 type Position = Int where 0 <= it < 1000
 

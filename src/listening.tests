@@ -1,8 +1,8 @@
 // What the tests of sounds share. These measure samples, and know nothing of how they were made.
 import math { tau }
 
-// Samples in a millisecond aren't whole, but those in ten are.
-pub fn samples_in(ms: Int) -> Int { ms * 441 / 10 }
+// A letter of each kind, but for a waist.
+pub const every_kind = "abcdefghijklmnopqrstuvwxyz?!.7"
 
 // The root mean square.
 pub fn loudness(sound: [F64]) -> F64 { (sound.sum(level => level * level) / F64(sound.size)).sqrt() }
@@ -11,7 +11,7 @@ pub fn peak(sound: [F64]) -> F64 { sound.map(level => level.abs()).max() else 0 
 
 // The loudness of a window of this length, at every millisecond or so.
 pub fn envelope(sound: [F64], window_ms: Int) -> List<F64> {
-  size = samples_in(window_ms)
+  size = window_ms * 441 / 10
   List.filled_by((sound.size - size) / 44 + 1, step => loudness(sound[44 * step..][..size]))
 }
 

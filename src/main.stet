@@ -2,16 +2,20 @@ import cli
 import io
 import ./cues
 import ./sheet
+import ./soundtrack
 import ./spelling
 
 // Turns the noise that your stomach made into a sprite sheet of the creature that made it.
 data Options {
   spelling: Spelling,  // how it went, such as grrrp or mmwooOOOoop
-  seed: u64 = 1,       // chooses the face, the ears and the coat
+  seed: u64 = 1,       // chooses the face, the ears, the coat and the voice
   out: cli.File?,      // save it here, and don't print it
+  sound: Bool,         // make a WAV soundtrack, in place of the sheet
   cues: Bool,          // list where each frame is and when it's up, in place of the sheet
   parts: Bool,         // list what each letter becomes, in place of the sheet
-} where not (cues and parts), "choose only one of --cues and --parts"
+}
+  where [sound, cues, parts].count(is_asked => is_asked) <= 1,
+    "choose only one of --sound, --cues and --parts"
 
 type Spelling = Text where not it.is_empty(), "needs at least one letter"
 
@@ -20,10 +24,27 @@ Options is cli.Cli {
 }
 
 // What the command makes. Each but the sheet is asked for by the option with its name.
-type Product = sheet | cues | parts
+type Product = sheet | sound | cues | parts
 
 fn Options.product(self) -> Product {
-  if @cues { :cues } else if @parts { :parts } else { :sheet }
+  if @sound { :sound } else if @cues { :cues } else if @parts { :parts } else { :sheet }
+}
+
+// Why the command won't do as it's asked, if it won't.
+fn refusal(product: Product, letter_count: Size, is_to_terminal: Bool) -> LogLine? {
+  if product == :sheet and is_to_terminal {
+    return "a terminal can't show the sheet, so add --out FILE.ppm"
+  }
+
+  if product == :sound and is_to_terminal {
+    return "a terminal can't play the sound, so use --out FILE.wav"
+  }
+
+  if product == :sound and letter_count > soundtrack.max_letters {
+    return "--sound takes up to {soundtrack.max_letters} letters, and this has {letter_count}"
+  }
+
+  none
 }
 
 fn describe(letters: [spelling.Letter]) -> Text {
@@ -40,13 +61,15 @@ fn describe(letters: [spelling.Letter]) -> Text {
 fn main() -> u8 {
   options = cli.read<Options>("growl") catch e { return cli.report(e) }
   product = options.product()
-  if options.out is none and product == :sheet and Terminal.is_terminal(:output) {
-    return io.report(2, "growl: a terminal can't show the sheet, so add --out FILE.ppm")
+  letters = spelling.read(options.spelling)
+  is_to_terminal = options.out is none and Terminal.is_terminal(:output)
+  if refusal(product, letters.size, is_to_terminal) is some(reason) {
+    return io.report(2, "growl: {reason}")
   }
 
-  letters = spelling.read(options.spelling)
   output = match product {
     :sheet => sheet.render(letters, options.seed)
+    :sound => soundtrack.render(letters, options.seed)
     :cues => cues.render(letters.size).into_bytes()
     :parts => describe(letters).into_bytes()
   }

@@ -199,5 +199,45 @@ fn expect_refusal(arguments: Str, out: Str, words: Str) {
 }
 
 test "it makes only one thing at a time" with scenarios {
-  with_tool(() => expect_refusal("grrrp --cues --parts", "out", "only one of"))
+  options = each("--cues --parts", "--sound --cues", "--sound --parts", "--sound --cues --parts")
+  with_tool(() => {
+    expect_refusal("grrrp {options}", "out", "only one of")
+    printed = run_command("grrrp {options}")
+    expect printed.exit_code == 2 and printed.stdout == ""
+  })
+}
+
+test "it saves the sound for the spelling and the seed" with scenarios {
+  with_tool(() => {
+    expect run_command("grrrp --sound --out growl.wav") == CommandResult {}
+    expect read_file_bytes("growl.wav")?.size == 758_564
+    expect run_command("grrrp --sound --seed 4 -o growl.wav", has_terminal: true).exit_code == 0
+    expect read_file_bytes("growl.wav") == soundtrack.render(spelling.read("grrrp"), 4)
+  })
+}
+
+test "a terminal isn't given the sound" with scenarios {
+  with_tool(() => {
+    refused = run_command("o --sound", has_terminal: true)
+    expect refused.exit_code == 2 and not refused.stdout.contains("RIFF")
+    expect (refused.stdout + refused.stderr).contains("--out FILE.wav")
+  })
+}
+
+test "the sound is refused past 1000 letters, and the cues aren't" with scenarios {
+  with_tool(() => {
+    expect_refusal("r".repeat(1001) + " --sound", "long.wav", "1000")
+    expect run_command("r".repeat(1001) + " --cues").exit_code == 0
+  })
+}
+
+test "a full disk leaves the old sound, and says so" with scenarios {
+  with_tool(() => {
+    write_file("o.wav", "the old one")
+    main_host().edit_disk(disk => { disk.free_bytes = 100_000 })
+    expect run_command("o --sound -o o.wav")
+      == CommandResult { exit_code: 1, stderr: "growl: \"o.wav\": the disk is full\n" }
+
+    expect read_file("o.wav") == "the old one"
+  })
 }

@@ -36,3 +36,22 @@ if [ -w /dev/full ]; then
   [ "$code" = 1 ]
   grep -q '^growl: ' message
 fi
+
+# Checks that a file is a WAV exactly as long as the cues for a spelling.
+expect_wav_for() {
+  ms=$("$PROGRAM" "$2" --cues | awk 'END { print $4 + $5 }')
+  [ "$(head -c 4 "$1")" = RIFF ]
+  [ "$(wc -c < "$1")" -eq $((44 + ms * 882 / 10)) ]
+}
+
+# The sound is the same printed or saved.
+"$PROGRAM" grrrp --sound > printed.wav
+"$PROGRAM" grrrp --sound --out saved.wav
+expect_wav_for saved.wav grrrp
+cmp printed.wav saved.wav
+
+# It takes 1000 letters, even where they're more than 1000 bytes. The cues take any number.
+thousand="ö❓$(printf %s "$longest" | head -c 998)"
+"$PROGRAM" "$thousand" --sound --out thousand.wav
+expect_wav_for thousand.wav "$thousand"
+"$PROGRAM" "$longest" --cues | grep -q 'growl [0-9]*-131000$'
