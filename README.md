@@ -65,6 +65,10 @@ voice: its pitch, its throat, how fast it rolls, and where the bubbles fall.
 | **g** glug-glug | **o** round, smooth moan | **w** opening wah | **anything else** squelches |
 | **h** huff | **p** pop | **x** rip | **capitals** are twice as loud |
 
+Around the growl, and more quietly, the sweater rustles, toes plink and slide, and the clock ticks.
+The mortified frames are dead silent. Then the biscuit crunches as it's bitten, and the last frame
+has a small snore.
+
 ## What's proved, and what's tested
 Proved, for every spelling and seed:
 - **The anatomy** has one part for each letter. A part is a ruffle just when its letter is an r, a

@@ -1,7 +1,8 @@
-// Lays the letters' beats out on the cues' timeline, as one WAV.
+// Lays the letters' beats and the exam's noises out on the cues' timeline, as one WAV.
 import parallel
 import ./beats
 import ./cues { Cue, beat_ms }
+import ./exam
 import ./geometry { fraction }
 import ./spelling { Letter }
 import ./storyboard { Frame }
@@ -57,6 +58,6 @@ fn Passage.sample(self, letters: [Letter], voice: Voice, at: Int) -> Sample {
       fraction(at, samples_per_second),
       fraction(at - @start, beat_size),
     )
-    :exam(_) => 0
+    :exam(frame) => exam.sample(frame, voice, fraction(at - @start, samples_per_second))
   }
 }

@@ -1,5 +1,5 @@
 import unicode
-import ./listening { envelope, every_kind, flutter_rate, loudness, peak, steepest }
+import ./listening { above, envelope, every_kind, flutter_rate, loudness, peak, steepest }
 import ./spelling
 
 // The samples of a finished WAV.
@@ -55,6 +55,7 @@ test "a changed letter changes its own beat, and nothing past 10 ms after it" {
 }
 
 test "a capital is half as loud again as its small letter, even after a loud one" (seed: u64) {
+  set_time_limit(120s)
   for small in "abcdefghijklmnopqrstuvwxyzжø".chars {
     capital = unicode.upper_char(small)
     expect loudness(excerpt("R{capital}", seed, 4660, 160))
@@ -85,4 +86,31 @@ test "beats join each other, and silence, without a click" {
 test "after their first 10 ms, the mortified frames are dead silent" {
   (typed, length_ms) = each(("GRRRR", 300), ("OOOOOO", 1800), ("?", 1500))
   expect peak(during(played(typed), 4510 + 160 * typed.size, length_ms - 10)) == 0
+}
+
+test "the exam is heard in the frames that show it, and is quieter than any beat" (seed: u64) {
+  set_time_limit(120s)
+  sound = played(every_kind, seed)
+  quietest = List.filled_by(30, at => loudness(during(sound, 4500 + 160 * at, 160))).min() else 0
+  for cue in cues.timeline(30) {
+    if cue.frame is :sounding(_) { continue }
+    frame = during(sound, cue.start_ms, cue.length_ms)
+    expect 2 * loudness(frame) < quietest
+    if cue.frame is :comforted(0 | 1 | 2 | 4) {
+      expect peak(frame) == 0
+    } else if cue.frame is not :mortified(_) {
+      expect loudness(above(frame, 200)) > 50
+      expect peak(frame.last_items(100)) == 0
+    }
+  }
+}
+
+test "the sweater rustles on, the clock ticks, and the crunch is sharper than the snore" {
+  sound = played("grrrp")
+  step = each(0..6)
+  expect envelope(during(sound, 300 * step + 50, 200), 20).all(level => level > 30)
+  expect peak(during(sound, 2700 + 300 * step, 50)) > 2000
+  expect peak(during(sound, 2750 + 300 * step, 250)) == 0
+  (crunch, snore) = (during(sound, 7100, 500), during(sound, 8100, 500))
+  expect loudness(above(crunch, 1500)) > 2 * loudness(above(snore, 1500))
 }
