@@ -47,6 +47,21 @@ fn refusal(product: Product, letter_count: Size, is_to_terminal: Bool) -> LogLin
   none
 }
 
+// Why a file's name would promise something that isn't in it, if it would.
+fn naming_refusal(product: Product, name: Str) -> LogLine? {
+  lowercase = name.lower_ascii()
+  if lowercase.ends_with(".wav") and product != :sound {
+    if product == :sheet { return "--out names a .wav file, so add --sound" }
+    return "--out names a .wav file, which needs --sound in place of --{product}"
+  }
+
+  if lowercase.ends_with(".ppm") and product != :sheet {
+    return "--out names a .ppm file, so leave out --{product}, or choose another name"
+  }
+
+  none
+}
+
 fn describe(letters: [spelling.Letter]) -> Text {
   var text = ""
   for letter in letters {
@@ -63,7 +78,8 @@ fn main() -> u8 {
   product = options.product()
   letters = spelling.read(options.spelling)
   is_to_terminal = options.out is none and Terminal.is_terminal(:output)
-  if refusal(product, letters.size, is_to_terminal) is some(reason) {
+  misnamed = naming_refusal(product, options.out?.text() else "")
+  if (misnamed else refusal(product, letters.size, is_to_terminal)) is some(reason) {
     return io.report(2, "growl: {reason}")
   }
 

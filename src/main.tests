@@ -241,3 +241,24 @@ test "a full disk leaves the old sound, and says so" with scenarios {
     expect read_file("o.wav") == "the old one"
   })
 }
+
+test "a name that promises another kind of file is refused, with the option at fault"
+    with scenarios {
+  (option, out, words) = each(
+    ("", "growl.wav", "add --sound"),
+    ("", "growl.WAV", "add --sound"),
+    ("--cues", ".Wav", "--sound in place of --cues"),
+    ("--parts", "a.ppm.wav", "--sound in place of --parts"),
+    ("--sound", "sheet.PPM", "leave out --sound"),
+    ("--cues", "sheet.pPm", "leave out --cues"),
+    ("--parts", "sheet.ppm", "leave out --parts"),
+  )
+
+  with_tool(() => expect_refusal("grrrp {option}", out, words))
+}
+
+test "only the end of a name counts" with scenarios {
+  arguments =
+    each("--sound -o O.WAV", "--sound -o o.ppm.1", "--cues -o o.wav.txt", "--parts -o wav")
+  with_tool(() => { expect run_command("o {arguments}") == CommandResult {} })
+}
