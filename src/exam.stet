@@ -32,7 +32,10 @@ fn rustle(voice: Voice, step: Step, age: F64) -> F64 {
 
 // A toe comes down in the first and the fourth frame, and slides along the floor in the others.
 fn tiptoe(voice: Voice, step: Step, age: F64) -> F64 {
-  if step % 3 != 0 { return 0.14 * swell(age / 0.12) * voice.hiss(age + F64(step), 1500) }
+  if step % 3 != 0 {
+    return 0.14 * swell(age / 0.12) * voice.hiss(age + F64(step), 1500)
+  }
+
   note = voice.pitch * if step == 0 { 6.0 } else { 4.5 }
   0.6 * burst(age / 0.11) * (sine(note * age) + 0.3 * sine(2 * note * age))
 }
@@ -59,4 +62,6 @@ fn snore(voice: Voice, age: F64) -> F64 {
 }
 
 // Rises from 0 to 1 and falls again, as `progress` goes from 0 to 1. It's 0 outside that.
-fn swell(progress: F64) -> F64 { if 0 < progress < 1 { (pi * progress).sin() } else { 0 } }
+fn swell(progress: F64) -> F64 {
+  if 0 < progress < 1 { (pi * progress).sin() } else { 0 }
+}

@@ -5,7 +5,9 @@ import math { tau }
 pub const every_kind = "abcdefghijklmnopqrstuvwxyz?!.7"
 
 // The root mean square.
-pub fn loudness(sound: [F64]) -> F64 { (sound.sum(level => level * level) / F64(sound.size)).sqrt() }
+pub fn loudness(sound: [F64]) -> F64 {
+  (sound.sum(level => level * level) / F64(sound.size)).sqrt()
+}
 
 pub fn peak(sound: [F64]) -> F64 { sound.map(level => level.abs()).max() else 0 }
 
@@ -30,8 +32,9 @@ pub fn strength(values: [F64], hertz: F64, rate: F64 = 44_100) -> F64 {
 // How many times a second the loudness rises and falls, from 5 to 60.
 pub fn flutter_rate(sound: [F64]) -> Int {
   levels = envelope(sound, 12)
-  5 + (List.filled_by(56, at => strength(levels, F64(5 + at), 44_100.0 / 44)).find_max_by(x => x)
-    else panic("there are rates to try"))
+  5
+    + (List.filled_by(56, at => strength(levels, F64(5 + at), 44_100.0 / 44)).find_max_by(x => x)
+      else panic("there are rates to try"))
 }
 
 // The pitch in hertz, from 70 to 700, by the shortest delay after which the sound nearly repeats.

@@ -62,6 +62,15 @@ fn naming_refusal(product: Product, name: Str) -> LogLine? {
   none
 }
 
+// An open file can't be asked whether it's a terminal, so this goes by the usual names.
+fn names_terminal(name: Str) -> Bool {
+  match name {
+    "/dev/stdout" | "/dev/fd/1" => Terminal.is_terminal(:output)
+    "/dev/stderr" | "/dev/fd/2" => Terminal.is_terminal(:error)
+    else => name.starts_with("/dev/tty") or name.starts_with("/dev/pts/")
+  }
+}
+
 fn describe(letters: [spelling.Letter]) -> Text {
   var text = ""
   for letter in letters {
@@ -77,7 +86,12 @@ fn main() -> u8 {
   options = cli.read<Options>("growl") catch e { return cli.report(e) }
   product = options.product()
   letters = spelling.read(options.spelling)
-  is_to_terminal = options.out is none and Terminal.is_terminal(:output)
+  is_to_terminal = if options.out is some(out) {
+    product == :sound and names_terminal(out.text())
+  } else {
+    Terminal.is_terminal(:output)
+  }
+
   misnamed = naming_refusal(product, options.out?.text() else "")
   if (misnamed else refusal(product, letters.size, is_to_terminal)) is some(reason) {
     return io.report(2, "growl: {reason}")

@@ -216,9 +216,10 @@ test "it saves the sound for the spelling and the seed" with scenarios {
   })
 }
 
-test "a terminal isn't given the sound" with scenarios {
+test "a terminal isn't given the sound, even by name" with scenarios {
+  out = each("", "-o /dev/stdout", "-o /dev/fd/2", "-o /dev/tty", "-o /dev/pts/0")
   with_tool(() => {
-    refused = run_command("o --sound", has_terminal: true)
+    refused = run_command("o --sound {out}", has_terminal: true)
     expect refused.exit_code == 2 and not refused.stdout.contains("RIFF")
     expect (refused.stdout + refused.stderr).contains("--out FILE.wav")
   })

@@ -49,6 +49,7 @@ expect_wav_for() {
 "$PROGRAM" grrrp --sound --out saved.wav
 expect_wav_for saved.wav grrrp
 cmp printed.wav saved.wav
+"$PROGRAM" grrrp --sound --out /dev/stdout | cmp - saved.wav
 
 # It takes 1000 letters, even where they're more than 1000 bytes. The cues take any number.
 thousand="ö❓$(printf %s "$longest" | head -c 998)"
