@@ -100,3 +100,16 @@ fn Shape.level(self, voice: Voice, time: F64, progress: F64) -> F64 {
     :pops(count) => if progress < 1 { 0.97 * burst((count * progress).floor_mod(1)) } else { 0 }
   }
 }
+
+pub proof fn capitals_are_twice_as_loud(
+  capital: Letter,
+  small: Letter,
+  voice: Voice,
+  time: F64,
+  progress: F64,
+) {
+  require capital.is_capital and not small.is_capital
+  claim if capital.feature() == small.feature() {
+    sample(capital, voice, time, progress) == 2 * sample(small, voice, time, progress)
+  }
+}

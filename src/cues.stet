@@ -63,7 +63,9 @@ spec fn has_right_length(cue: Cue) -> Bool {
 spec fn start_of(frames: [Frame], at: Int, letter_count: Int) -> Int {
   if at <= 18 { return 300 * at - 150 * (min(max(at, 6), 12) - 6) }
   if frames.get(at) is some(:sounding(run)) { return 4500 + 160 * run.first }
-  4500 + 160 * letter_count + 300 * (at - 18 - min(letter_count, 29))
+  4500
+    + 160 * letter_count
+    + 300 * (at - 18 - min(letter_count, 29))
     + 200 * max(at - (frames.size - 6), 0)
 }
 
