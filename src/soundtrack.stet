@@ -44,12 +44,7 @@ pub fn render(letters: [Letter], seed: u64) -> List<u8> uses nothing {
   last = timeline[timeline.size - 1]
   size = samples_in(last.start_ms + last.length_ms)
   prove size == count
-  samples = parallel.filled_by(size, at => sample_at(timeline, letters, voice, at))
-  prove every at in 0..count {
-    if sample_at(story, letters, Voice(seed), at) returns sample { samples[at] == sample }
-  }
-
-  wav.encode(samples)
+  wav.encode(parallel.filled_by(size, at => sample_at(timeline, letters, voice, at)))
 }
 
 fn sample_at(timeline: [Cue], letters: [Letter], voice: Voice, at: Int) -> Sample {

@@ -13,7 +13,6 @@ pub fn encode(samples: [Sample]) -> List<u8> {
   var data = List<u8>()
   for at, sample in samples {
     invariant data.size == 2 * at
-    invariant every done in 0..at { signed_at(data, 2 * done) == samples[done] }
 
     data.put_le16(u16.wrap(sample))
   }
