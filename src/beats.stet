@@ -49,7 +49,7 @@ fn noise_of(feature: Feature) -> Noise? {
     :plaster => Noise { pitch: (0.3, 1), vowel: (600, 900), edge: 2200, hiss: 0.6, shape: :growing }
     :antler => Noise { pitch: (3.2, 1.7), vowel: (1000, 480), edge: 1700, rasp: 1 }
     :spikes => Noise { pitch: (1.3, 1.3), vowel: (1700, 1700), edge: 350, rasp: 20 }
-    :curl => Noise { pitch: (1.9, 5.2), vowel: (210, 575), rasp: 0.6, wet: 0 }
+    :curl => Noise { pitch: (1.9, 5.2), vowel: (150, 410), edge: 300, rasp: 0.6, wet: 0 }
     :flag => Noise { pitch: (2.6, 2.6), vowel: (780, 780), edge: 1300, rasp: 4, shape: :fading }
     :waist => none
     :button => Noise { pitch: (4, 9), vowel: (600, 1500), rasp: 0.2, wet: 0, shape: :pops(1) }

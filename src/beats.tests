@@ -1,4 +1,4 @@
-import ./listening { above, envelope, every_kind, flutter_rate, loudness, pitch }
+import ./listening { above, crossings, envelope, every_kind, flutter_rate, loudness, pitch }
 import ./spelling
 
 type Position = Int where 0 <= it < 1000
@@ -32,6 +32,9 @@ test "an o is smooth, and has nothing sharp in it" (seed: u64, position: Positio
 fn expect_rise(sound: [F64]) {
   pitches = [1000, 3000, 5000].map(at => pitch(sound[at..][..1100]))
   expect pitches[0] < pitches[1] < pitches[2] and pitches[2] > 2.0.sqrt() * pitches[0]
+
+  // The whole sound rises, and not just a note under overtones that stay where they are.
+  expect F64(crossings(sound[4400..6600])) > 2.0.sqrt() * F64(crossings(sound[500..2700]))
 }
 
 test "a question mark rises by at least half an octave" (seed: u64, position: Position) {

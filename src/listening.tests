@@ -67,3 +67,8 @@ fn high_pass(sound: [F64], hertz: F64) -> List<F64> {
 pub fn steepest(sound: [F64]) -> F64 {
   peak(List.filled_by(sound.size - 1, at => sound[at + 1] - sound[at]))
 }
+
+// How many times it crosses zero.
+pub fn crossings(sound: [F64]) -> Int {
+  List.filled_by(sound.size - 1, at => (sound[at] < 0) != (sound[at + 1] < 0)).count(is_crossing => is_crossing)
+}
