@@ -1,7 +1,7 @@
 # Spell Your Stomach Growl
 
 Type the noise your stomach made in the exam, and get a sprite sheet of the shy felt-tip creature
-that made it.
+that made it, with a soundtrack and a list of cues to animate it by.
 
     stet build && cp tmp/main tmp/growl
 
@@ -12,7 +12,7 @@ that made it.
     tmp/growl grrrp --cues                  # lists where each frame is, and when it's up
 
 The spelling makes the body, a stretch for each letter. The seed, which is 1 unless you choose,
-makes the face, the ears, the coat and the tip of the tail.
+makes the face, the ears, the coat, the tip of the tail and the voice.
 
 ## The sheet
 It's a binary PPM, six frames wide, and each frame is 600 by 400 pixels. From the top, the creature:
@@ -89,9 +89,17 @@ Proved, for every spelling and seed:
   order, and for the red pen on just those that are going off.
 - **A stroke** never lightens a pixel. The formula that lays ink on one darkens each of its red,
   green and blue that the ink absorbs, unless that's already zero.
+- **The timeline** behind the cues and the sound has the sheet's list of frames, in order. It starts
+  at 0, has no gaps, and gives each frame the length that its scene calls for.
+- **The sound** is a WAV header and exactly the samples that it promises, and is as long as that
+  timeline. A growl frame's letters take turns of 160 ms while it's up, and after a turn's first
+  10 ms there's only that letter's noise. After their first 10 ms, the mortified frames are silent.
+- **A changed letter** changes no sample outside its beat and the 10 ms that follow.
+- **A letter's noise** is silence for a space or a dash. For a capital it's exactly twice that of a
+  small letter with the same kind of part.
 
-The compiler also checks that making a sheet reads no clock, file or other outside thing, so the
-same spelling and seed give the same sheet.
+The compiler also checks that making a sheet, a sound or the cues reads no clock, file or other
+outside thing, so the same spelling and seed give the same ones.
 
 The proofs stop short of the picture: none says where a thing lands, how large it is, what it looks
 like or whether something covers it. That's only tested, mostly on pixels:
@@ -106,11 +114,22 @@ like or whether something covers it. That's only tested, mostly on pixels:
   question mark the tail. That's tried on chosen and random spellings of 1 to 150 letters.
 - Crossing strokes are darker, and the coloring misses its edges.
 
-Splitting the text into letters and telling which are capitals or question marks are only tested
-too. So is the command: its messages, a full disk, a kill or a power loss while it saves, and the
-longest spelling that Linux can pass. A few chosen seeds test that a later version grows the same
-creatures.
+No proof says what a noise sounds like, or that it's more than silence. That's only tested, by
+measuring samples for chosen and random seeds:
+- An r flutters, an o is smooth, a question mark rises, and rrr and ooo are unbroken.
+- Each kind of part differs from every other in its pitch, its tone or its shape. None is shrill,
+  and each is still loud without its bass.
+- A capital's whole beat is half as loud again, even after a loud one, and beats join without clicks.
+- The exam is heard in its frames, and is quieter than any beat but a waist's.
 
-Indexes, arithmetic, each frame's size, and that a pose has the right number of stretches for its
-creature are checked at run time. A failed check would stop the program before it wrote anything,
-and no proof rules that out. Whether you'd want to feed it was judged by eye.
+Writing the timeline out as lines, with each frame's left and top, is only tested.
+
+Splitting the text into letters and telling which are capitals or question marks are only tested
+too. So is the command: its refusals and messages, a full disk, a kill or a power loss while it
+saves, and the longest spelling that Linux can pass. A few chosen seeds test that a later version
+grows the same creatures, and one that it makes the same sound.
+
+Indexes, arithmetic, each frame's size, that a pose has the right number of stretches for its
+creature, and that no sample reaches full scale are checked at run time. A failed check would stop
+the program before it wrote anything, and no proof rules that out. Whether you'd want to feed it was
+judged by eye. So was the sound, from spectrograms: nobody has listened to it yet.

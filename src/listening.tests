@@ -70,5 +70,7 @@ pub fn steepest(sound: [F64]) -> F64 {
 
 // How many times it crosses zero.
 pub fn crossings(sound: [F64]) -> Int {
-  List.filled_by(sound.size - 1, at => (sound[at] < 0) != (sound[at + 1] < 0)).count(is_crossing => is_crossing)
+  List
+    .filled_by(sound.size - 1, at => (sound[at] < 0) != (sound[at + 1] < 0))
+    .count(is_crossing => is_crossing)
 }

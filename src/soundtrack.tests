@@ -1,3 +1,5 @@
+import codec
+import sha256
 import unicode
 import ./listening { above, envelope, every_kind, flutter_rate, loudness, peak, steepest }
 import ./spelling
@@ -113,4 +115,10 @@ test "the sweater rustles on, the clock ticks, and the crunch is sharper than th
   expect peak(during(sound, 2750 + 300 * step, 250)) == 0
   (crunch, snore) = (during(sound, 7100, 500), during(sound, 8100, 500))
   expect loudness(above(crunch, 1500)) > 2 * loudness(above(snore, 1500))
+}
+
+// People keep their spellings and seeds, so a later version has to make the same sounds.
+test "a spelling and a seed give the sound that they always have" {
+  expect codec.hex(sha256.sha256(render(spelling.read(every_kind + "-R"), 1)))
+    == "e16b7b7a78a2ebde0691ae3616e16a867185f7703b7f019fbc9c803bd17f3493"
 }
