@@ -17,6 +17,7 @@ None.
 9. I hear every letter once, while the frame that shows it going off is up: the sheet, the cues and
    the sound always agree.
 10. I get a whole WAV, or a message that says why not.
+11. Whatever I type, no two letters of the handwriting touch, and none is cut off by the frame.
 
 ## Other rules
 - A letter is a character as a person sees it. Accents are ignored, so ö is an o. A letter in its
@@ -31,6 +32,10 @@ None.
 - The creature stays inside its frame, so a capital's bubbles, feather, antenna, leaf or antler is
   drawn smaller in any frame where it would reach the edge.
 - The handwriting shows the last 18 letters heard, with a squiggle for any that it has no glyph for.
+- There are at least 2 pixels between the ink of neighboring handwritten letters, red or violet. By
+  rule 2 a wide letter can't push the others along, so it's narrowed to fit its own share of the line.
+- A handwritten m is wider than an n, a w than a v, and a W than a V. Narrowing leaves a letter at
+  least four fifths of its height, and a red one is taller than it will be in violet.
 - Frames last: peek 300 ms, tiptoe 150, hold 300, growl 160 for each of its letters, mortified 300
   and comfort 500. The first starts at 0, there are no gaps, and the sound is exactly as long.
 - Each letter has its own beat of 160 ms, even where letters share a frame or a stretch of body.
