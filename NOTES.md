@@ -36,6 +36,7 @@ None.
   rule 2 a wide letter can't push the others along, so it's narrowed to fit its own share of the line.
 - A handwritten m is wider than an n, a w than a v, and a W than a V. Narrowing leaves a letter at
   least four fifths of its height, and a red one is taller than it will be in violet.
+- The letters m, w, M and W are written with a finer nib, and a red dot, comma or dash with a broad one.
 - Frames last: peek 300 ms, tiptoe 150, hold 300, growl 160 for each of its letters, mortified 300
   and comfort 500. The first starts at 0, there are no gaps, and the sound is exactly as long.
 - Each letter has its own beat of 160 ms, even where letters share a frame or a stretch of body.

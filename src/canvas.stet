@@ -13,6 +13,9 @@ pub const paper: Color = rgb(0xfffcf4)
 // Where the nib is at one moment of a stroke, and how far it has spread.
 pub data Dab { center: Point, radius: F64 }
 
+// How far ink seeps past a dab's radius, in pixels.
+pub const bleed = 0.6
+
 pub type Canvas {
   pub readonly width: Size,
   pub readonly height: Size,
@@ -75,7 +78,7 @@ fn Canvas.drag(edit self, from: Dab, to: Dab, edit wet: List<Int>) {
       offset = geometry.point(F64(x), F64(y)) - from.center
       t = if squared > 0 { (offset.dot(along) / squared).clamp(0, 1) } else { 0.0 }
       depth = from.radius + (to.radius - from.radius) * t - (offset - along * t).length()
-      wetness = u8(((depth + 0.6) * 200).to_int_clamped(0, 255))
+      wetness = u8(((depth + bleed) * 200).to_int_clamped(0, 255))
       pixel = y * @width + x
       if wetness > @wetness[pixel] {
         if @wetness[pixel] == 0 { wet.push(pixel) }

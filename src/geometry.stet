@@ -168,3 +168,15 @@ pub fn bounds(outlines: [List<Point>]) -> Bounds {
 pub fn Bounds.has(self, spot: Point) -> Bool {
   @low.x <= spot.x <= @high.x and @low.y <= spot.y <= @high.y
 }
+
+// Where a spot in these bounds ends up, when they're stretched and moved onto the others.
+pub fn Bounds.carry(self, spot: Point, onto: Bounds) -> Point {
+  (offset, size) = (spot - @low, @high - @low)
+  share = point(share_of(offset.x, size.x), share_of(offset.y, size.y))
+  onto.low + (onto.high - onto.low) * share
+}
+
+// What has no length, such as a dot, goes in the middle.
+fn share_of(offset: F64, length: F64) -> F64 {
+  if length > 0 { offset / length } else { 0.5 }
+}

@@ -1,8 +1,8 @@
 // A cartoonist's marks for what can't be seen: breath, strain and noise.
 import math { pi }
 import ./creature { Part }
-import ./geometry { Place, Point }
-import ./lettering
+import ./geometry { Place, Point, fraction, whole }
+import ./lettering { Room }
 import ./pens { Pen }
 import ./pose { Pose }
 import ./runs { Run }
@@ -48,29 +48,60 @@ pub fn draw_ripples(edit sketch: Sketch, source: Place, scale: F64) {
 
 const letters_across = 18
 
+fn line_width(slots: Int) -> Int { min(58 * slots, 530) }
+
+// The line starts above the neck, or further left if it's long. It's shared out equally, whatever
+// the letters are, so that a changed letter doesn't push its neighbors along.
+fn room_for(slot: Int, slots: Int, neck_x: Size) -> Room {
+  require 0 <= slot < slots <= letters_across
+
+  width = line_width(slots)
+  start = min(neck_x, 565 - width)
+  margin = width / slots / 12
+  Room {
+    left: start + slot * width / slots + margin,
+    right: start + (slot + 1) * width / slots - 1 - margin,
+  }
+}
+
+fn nib_width(symbol: Char, size: F64, is_loud: Bool) -> F64 {
+  usual = 1.5 + size
+
+  // A dot or a dash can't spare a pixel of its height, and only a broader nib makes it taller.
+  if lettering.is_flat(symbol) {
+    return usual + if is_loud { 7.0 } else { 0.6 }
+  }
+
+  // A finer one keeps a wide letter's strokes apart when it's narrowed.
+  if symbol is 'm' | 'w' | 'M' | 'W' { 0.85 * usual } else { usual }
+}
+
 // Writes what has been heard so far across the top of the frame, with the `loud` letters in red.
 // When the line is full, its earliest letters scroll away.
 pub fn draw_growl(edit sketch: Sketch, parts: [Part], loud: Run, posed: Pose) {
   // It writes the last 18 letters heard, in order, and in red just those that are going off.
-  claim lettering.write.calls.size == min(loud.end, 18)
-  claim before lettering.write(_, text, _, pen) {
-    at = max(loud.end - 18, 0) + lettering.write.calls.size
+  claim lettering.write_within.calls.size == min(loud.end, 18)
+  claim before lettering.write_within(_, symbol, _, pen, _) {
+    at = max(loud.end - 18, 0) + lettering.write_within.calls.size
     0 <= at < parts.size
-      and text == "{parts[at].symbol}"
+      and symbol == parts[at].symbol
       and (pen.color == pens.red) == (loud.first <= at < loud.end)
   }
 
-  slots = F64(min(parts.size, letters_across))
-  spacing = min(58, 530 / slots)
-  left = min(posed.spine.place(posed.distance_at(0)).origin.x, 565 - spacing * slots)
+  slots = min(parts.size, letters_across)
+  neck_x = whole(posed.spine.place(posed.distance_at(0)).origin.x)
   first = max(loud.end - letters_across, 0)
   for slot, part in parts[first..loud.end] {
     is_loud = first + slot >= loud.first
-    size = spacing / 8.5 * if is_loud { 1.25 } else { 1.0 }
-    baseline = Place.at(left + spacing * (F64(slot) + 0.5), 76 + 5 * (0.9 * F64(slot)).sin())
-    pen = Pen { color: if is_loud { pens.red } else { pens.violet }, width: 1.5 + size }
-    place = baseline.turned(0.14 * jitter(part.quirk, 2)).scaled(size)
-    lettering.write(edit sketch, "{part.symbol}", place, pen)
+    room = room_for(slot, slots, neck_x)
+    size = fraction(line_width(slots), slots) / 8.5 * if is_loud { 1.25 } else { 1.0 }
+    baseline = Place.at(room.middle(), 76 + 5 * (0.9 * F64(slot)).sin())
+    nib = nib_width(part.symbol, size, is_loud)
+    pen = Pen { color: if is_loud { pens.red } else { pens.violet }, width: nib }
+
+    // The extra height makes up for what a finer nib and the fitting can take off.
+    place = baseline.turned(0.14 * jitter(part.quirk, 2)).stretched(size, 1.05 * size)
+    lettering.write_within(edit sketch, part.symbol, place, pen, room)
   }
 }
 

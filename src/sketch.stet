@@ -33,19 +33,26 @@ fn Sketch.drift(self, spot: Point, size: F64, key: Int) -> F64 {
   F64(shading.noise((spot / size + start).to_f32())) * 2 - 1
 }
 
-fn Sketch.wobbled(self, line: [Point]) -> List<Point> {
+pub fn Sketch.wobbled(self, line: [Point]) -> List<Point> {
   geometry.subdivide(line, 6)
     .map(spot => spot + point(@drift(spot, 26, 1), @drift(spot, 26, 2)) * 2)
 }
 
+// The pressure runs from -1 to 1.
+fn nib_radius(pen: Pen, pressure: F64) -> F64 { pen.width * (0.5 + 0.09 * pressure) }
+
+// No ink gets this far from the middle of the nib.
+pub fn ink_reach(pen: Pen) -> F64 { nib_radius(pen, 1) + canvas.bleed }
+
 fn Sketch.press(edit self, line: [Point], pen: Pen) {
-  dabs =
-    line.map(center => Dab { center, radius: pen.width * (0.5 + 0.09 * @drift(center, 40, 3)) })
+  dabs = line.map(center => Dab { center, radius: nib_radius(pen, @drift(center, 40, 3)) })
   @canvas.stroke(dabs, pen.color)
 }
 
-pub fn Sketch.line(edit self, line: [Point], pen: Pen) {
-  wobbly = @wobbled(line)
+pub fn Sketch.line(edit self, line: [Point], pen: Pen) { @ink(@wobbled(line), pen) }
+
+// Follows a line that has its wobble already.
+pub fn Sketch.ink(edit self, wobbly: [Point], pen: Pen) {
   @press(wobbly, pen)
 
   // Ink pools where the pen first rests.

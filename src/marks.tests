@@ -1,0 +1,132 @@
+import random
+import ./canvas { Canvas, paper }
+import ./geometry { Bounds, point }
+import ./helpers
+import ./scenes
+import ./spelling
+
+const symbols = "abcdefghijklmnopqrstuvwxyzABCDEFGHIJKLMNOPQRSTUVWXYZ0123456789?!.,-й"
+
+// The top of a frame, with nothing on it.
+fn strip(wobble: u64) -> Sketch { Sketch.new(600, 120, wobble) }
+
+fn written(parts: [Part], loud: Run, wobble: u64) -> Canvas {
+  var sketch = strip(wobble)
+  draw_growl(edit sketch, parts, loud, scenes.pose_in(:mortified(0), parts.size))
+  sketch.canvas
+}
+
+// The bounds of each letter's ink, however faint. Ink counts as one letter unless two bare columns
+// part it.
+fn letter_boxes(picture: Canvas) -> List<Bounds> {
+  var letters = List<List<Point>>(), last_x = -3
+  for x in 0..picture.width {
+    for y in 0..picture.height {
+      if picture.color_at(x, y) == paper { continue }
+      if x - last_x > 2 { letters.push([]) }
+      letters[letters.size - 1].push(point(F64(x), F64(y)))
+      last_x = x
+    }
+  }
+
+  letters.map(ink => geometry.bounds([ink]))
+}
+
+fn pixels_in(box: Bounds) -> Point { box.high - box.low + point(1, 1) }
+
+// The width and height of each letter, when all are red or all are violet.
+fn sizes(parts: [Part], is_red: Bool, wobble: u64) -> List<Point> {
+  loud = Run { first: if is_red { 0 } else { parts.size }, end: parts.size }
+  boxes = letter_boxes(written(parts, loud, wobble))
+  expect boxes.size == parts.size
+  boxes.map(pixels_in)
+}
+
+fn parts_of(typed: Str, seed: u64) -> List<Part> { creature.grow(spelling.read(typed), seed).parts }
+
+fn mash(count: Size, seed: u64) -> List<Part> {
+  var rng = random.new(seed +% u64(count))
+  keys = symbols.char_list()
+  parts_of(List.filled_by(count, _ => "{keys[rng.below(keys.size)]}").join(""), seed)
+}
+
+fn check_apart_and_whole(parts: [Part], loud: Run, wobble: u64) {
+  boxes = letter_boxes(written(parts, loud, wobble))
+  expect boxes.size == min(loud.end, 18)
+
+  // The ruling takes the frame's last columns.
+  inside = Bounds { low: point(1, 1), high: point(596, 109) }
+  expect boxes.all(box => inside.has(box.low) and inside.has(box.high))
+}
+
+test "no letter touches its neighbors or the frame, in red or violet" {
+  set_time_limit(120s)
+  count = each(1, 9, 13, 18)
+  for seed, symbol in symbols.char_list() {
+    parts = parts_of("{symbol}".repeat(count), u64(seed))
+    check_apart_and_whole(parts, Run { first: count / 2, end: count }, u64(seed))
+  }
+}
+
+// The sixth letter is on the crest of the line.
+test "a leaning red capital stays below the top of the frame" {
+  for seed in 0..200 {
+    check_apart_and_whole(parts_of("WWWWWW", u64(seed)), Run { first: 5, end: 6 }, u64(seed))
+  }
+}
+
+type Length = Int where 1 <= it <= 600
+
+test "whatever is typed, its letters are apart and whole" (count: Length, seed: u64, frame: u8) {
+  growl = runs.split(count, 29) + [Run { first: count, end: count }]
+  check_apart_and_whole(mash(count, seed), growl[Int(frame) % growl.size], seed)
+}
+
+type Slots = Int where 1 <= it <= 18
+
+test "an m is wider than an n, a w than a v, and a W than a V" (
+  count: Slots,
+  seed: u64,
+  is_red: Bool,
+) {
+  for (wide, narrow) in [("m", "n"), ("w", "v"), ("W", "V")] {
+    wides = sizes(parts_of(wide.repeat(count), seed), is_red, seed)
+    narrows = sizes(parts_of(narrow.repeat(count), seed), is_red, seed)
+    expect wides.all(one => narrows.all(other => one.x > other.x))
+  }
+}
+
+// How tall a letter was before letters had to fit a room.
+fn unfitted_height(parts: [Part], slot: Int, is_red: Bool, wobble: u64) -> F64 {
+  posed = scenes.pose_in(:mortified(0), parts.size)
+  spacing = min(58, 530 / F64(parts.size))
+  left = min(posed.spine.place(posed.distance_at(0)).origin.x, 565 - spacing * F64(parts.size))
+  size = spacing / 8.5 * if is_red { 1.25 } else { 1.0 }
+  baseline = Place.at(left + spacing * (F64(slot) + 0.5), 76 + 5 * (0.9 * F64(slot)).sin())
+  place = baseline.turned(0.14 * jitter(parts[slot].quirk, 2)).scaled(size)
+  pen = Pen { color: pens.violet, width: 1.5 + size }
+  var sketch = strip(wobble)
+  lettering.write(edit sketch, "{parts[slot].symbol}", place, pen)
+  pixels_in(geometry.bounds([helpers.inked(sketch.canvas)])).y
+}
+
+fn check_heights(parts: [Part], seed: u64) {
+  // It's violet in a later frame, which has another wobble.
+  (red, violet) = (sizes(parts, true, seed), sizes(parts, false, seed +% 1))
+  for slot in 0..parts.size {
+    expect red[slot].y > violet[slot].y
+    expect 5 * red[slot].y >= 4 * unfitted_height(parts, slot, true, seed)
+    expect 5 * violet[slot].y >= 4 * unfitted_height(parts, slot, false, seed +% 1)
+  }
+}
+
+test "a letter keeps four fifths of its height, and is taller in red" (count: Slots, seed: u64) {
+  set_time_limit(120s)
+  check_heights(mash(count, seed), seed)
+}
+
+// These seeds are the hardest of 3,000: each fails with a nib or a height that's a little less.
+test "the lowest letters keep their heights, where the wobble and the pressure are against them" {
+  seed = u64(each(192, 390, 659, 775, 870, 996, 1751))
+  check_heights(parts_of(".,-йmw".repeat(each(1..4)), seed), seed)
+}
