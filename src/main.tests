@@ -3,6 +3,9 @@ import server/scenarios {
   CommandResult, check_all_or_nothing, main_host, read_file, read_file_bytes, run_command,
   write_file,
 }
+import ./canvas { Color }
+import ./helpers { is_coat_of }
+import ./pens
 
 fn with_tool(scene: fn()) { scenarios.run(main, autostart: false, scene) }
 
@@ -262,4 +265,78 @@ test "only the end of a name counts" with scenarios {
   arguments =
     each("--sound -o O.WAV", "--sound -o o.ppm.1", "--cues -o o.wav.txt", "--parts -o wav")
   with_tool(() => { expect run_command("o {arguments}") == CommandResult {} })
+}
+
+// An r or a v for each red or violet letter in a frame of a saved sheet, or a ? for any other ink.
+// Ink counts as one letter unless two bare columns part it. Frames count from 1, as in the cues.
+fn handwriting_in(ppm: [u8], frame: Int) -> Text {
+  pixels = ppm.cut_bytes("\n255\n").1 else panic("a sheet has a header")
+  (left, top) = ((frame - 1) % 6 * 600, (frame - 1) / 6 * 400)
+  var letters = List<List<Color>>(), last_x = -3
+  for x in 0..598 {
+    for y in 0..92 {
+      at = ((top + y) * 3600 + left + x) * 3
+      color = Color { red: pixels[at], green: pixels[at + 1], blue: pixels[at + 2] }
+      if color == canvas.paper { continue }
+      expect 0 < x < 597 and y > 0
+      if x - last_x > 2 { letters.push([]) }
+      letters[letters.size - 1].push(color)
+      last_x = x
+    }
+  }
+
+  letters
+    .map(ink => {
+      is_red = ink.any(color => is_coat_of(color, pens.red))
+      is_violet = ink.any(color => is_coat_of(color, pens.violet))
+      if is_red == is_violet { "?" } else if is_red { "r" } else { "v" }
+    })
+    .join("")
+}
+
+test "wide letters can be told apart on the saved sheet" with scenarios {
+  set_time_limit(120s)
+  (arguments, out, frame, letters) = each(
+    ("W".repeat(10), "ten.ppm", 20, "vr"),
+    ("W".repeat(10), "ten.ppm", 30, "vvvvvvvvvv"),
+    ("m".repeat(18) + " --seed 6", "full.ppm", 42, "vvvvvvvvvvvvvvvvvv"),
+    ("M".repeat(58) + " --seed 3", "long.ppm", 47, "vvvvvvvvvvvvvvvvrr"),
+    ("W", "one.ppm", 19, "r"),
+  )
+
+  with_tool(() => {
+    expect run_command("{arguments} --out {out}") == CommandResult {}
+    saved = read_file_bytes(out) else panic("the sheet was saved")
+    expect handwriting_in(saved, frame) == letters
+  })
+}
+
+const ten_letter_cues = """
+  19 0 1200 4500 160 growl 1-1
+  20 600 1200 4660 160 growl 2-2
+  21 1200 1200 4820 160 growl 3-3
+  22 1800 1200 4980 160 growl 4-4
+  23 2400 1200 5140 160 growl 5-5
+  24 3000 1200 5300 160 growl 6-6
+  25 0 1600 5460 160 growl 7-7
+  26 600 1600 5620 160 growl 8-8
+  27 1200 1600 5780 160 growl 9-9
+  28 1800 1600 5940 160 growl 10-10
+  29 2400 1600 6100 300 mortified
+  30 3000 1600 6400 300 mortified
+  31 0 2000 6700 500 comfort
+  32 600 2000 7200 500 comfort
+  33 1200 2000 7700 500 comfort
+  34 1800 2000 8200 500 comfort
+  35 2400 2000 8700 500 comfort
+  36 3000 2000 9200 500 comfort
+
+  """
+
+test "wide letters have the usual parts and cues" with scenarios {
+  with_tool(() => {
+    expect run_command("WWW --parts") == CommandResult { stdout: "W  a wing, swollen\n".repeat(3) }
+    expect run_command("WWWWWWWWWW --cues")
+      == CommandResult { stdout: opening_cues + ten_letter_cues }
+  })
 }
