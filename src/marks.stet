@@ -54,6 +54,8 @@ fn line_width(slots: Int) -> Int { min(58 * slots, 530) }
 // the letters are, so that a changed letter doesn't push its neighbors along.
 fn room_for(slot: Int, slots: Int, neck_x: Size) -> Room {
   require 0 <= slot < slots <= letters_across
+  claim share_start(slot, slots, neck_x) + 2 <= result.left
+  claim result.left + 24 <= result.right < share_start(slot + 1, slots, neck_x)
 
   width = line_width(slots)
   start = min(neck_x, 565 - width)
@@ -62,6 +64,12 @@ fn room_for(slot: Int, slots: Int, neck_x: Size) -> Room {
     left: start + slot * width / slots + margin,
     right: start + (slot + 1) * width / slots - 1 - margin,
   }
+}
+
+// The first column of a slot's share of the line, which is its room and its margins.
+spec fn share_start(slot: Int, slots: Int, neck_x: Int) -> Int {
+  width = min(58 * slots, 530)
+  min(neck_x, 565 - width) + if slots > 0 { slot * width / slots } else { 0 }
 }
 
 fn nib_width(symbol: Char, size: F64, is_loud: Bool) -> F64 {
@@ -88,10 +96,23 @@ pub fn draw_growl(edit sketch: Sketch, parts: [Part], loud: Run, posed: Pose) {
       and (pen.color == pens.red) == (loud.first <= at < loud.end)
   }
 
+  // Each letter's room is inside the frame, with at least 2 bare columns after any earlier one's.
+  claim before lettering.write_within(_, _, _, _, given) {
+    0 < given.left and given.left + 24 <= given.right < 597
+  }
+
+  claim before lettering.write_within(_, _, _, _, given) {
+    every lettering.write_within(room: earlier) returned _ { earlier.right + 2 < given.left }
+  }
+
   slots = min(parts.size, letters_across)
   neck_x = whole(posed.spine.place(posed.distance_at(0)).origin.x)
   first = max(loud.end - letters_across, 0)
   for slot, part in parts[first..loud.end] {
+    invariant every lettering.write_within(room: earlier) returned _ {
+      earlier.right < share_start(slot, slots, neck_x)
+    }
+
     is_loud = first + slot >= loud.first
     room = room_for(slot, slots, neck_x)
     size = fraction(line_width(slots), slots) / 8.5 * if is_loud { 1.25 } else { 1.0 }
