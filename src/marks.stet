@@ -76,6 +76,8 @@ fn nib_width(symbol: Char, size: F64, is_loud: Bool) -> F64 {
   usual = 1.5 + size
 
   // A dot or a dash can't spare a pixel of its height, and only a broader nib makes it taller.
+  // A comma has some height of its own, so it needs less.
+  if is_loud and symbol == ',' { return usual + 3.5 }
   if lettering.is_flat(symbol) {
     return usual + if is_loud { 7.0 } else { 0.6 }
   }

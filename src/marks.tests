@@ -75,6 +75,13 @@ test "a leaning red capital stays below the top of the frame" {
   }
 }
 
+// The third is in its trough.
+test "a red comma stays in the handwriting's band" {
+  for seed in 0..200 {
+    check_apart_and_whole(parts_of(",,,", u64(seed)), Run { first: 2, end: 3 }, u64(seed))
+  }
+}
+
 type Length = Int where 1 <= it <= 600
 
 test "whatever is typed, its letters are apart and whole" (count: Length, seed: u64, frame: u8) {
