@@ -86,7 +86,9 @@ Proved, for every spelling and seed:
 - **A scene** calls for one body and one face, and both belong to the creature that it was given. So
   does any spelling that it writes.
 - **The handwriting,** given the letters that are going off, calls for the last 18 up to there, in
-  order, and for the red pen on just those that are going off.
+  order, and for the red pen on just those that are going off. It gives each a room at least 25
+  pixels wide, between the frame's sides, and at least 2 clear pixels to the right of those before
+  it. That the ink stays in its room is only tested.
 - **A stroke** never lightens a pixel. The formula that lays ink on one darkens each of its red,
   green and blue that the ink absorbs, unless that's already zero.
 - **The timeline** behind the cues and the sound has the sheet's list of frames, in order. It starts
@@ -101,8 +103,8 @@ Proved, for every spelling and seed:
 The compiler also checks that making a sheet, a sound or the cues reads no clock, file or other
 outside thing, so the same spelling and seed give the same ones.
 
-The proofs stop short of the picture: none says where a thing lands, how large it is, what it looks
-like or whether something covers it. That's only tested, mostly on pixels:
+The proofs stop short of the picture: none says where ink lands, how large a thing is, what it
+looks like or whether something covers it. That's only tested, mostly on pixels:
 - The sweater, the desks, the clock and the sign, the hand, the biscuit and the pencil case are in
   their frames.
 - In every pose a ruffle, a belly, a swelling and a curl are drawn, and the creature keeps its coat,
@@ -110,6 +112,10 @@ like or whether something covers it. That's only tested, mostly on pixels:
 - Every capital's part is larger than its small letter's, on a standing creature of 1, 7 or 16
   letters. On one of 3, 8 or 12, a part that stands out from the body still shows among bellies.
 - The bulge, the jump, the rings and the red letters follow the sound from head to tail.
+- Handwritten letters have 2 bare pixels between them and stay clear of the frame's edges, red or
+  violet. An m is wider than an n, a w than a v, and a W than a V. Fitting a letter to its room
+  leaves it four fifths of its height, and it's taller in red. That's tried on chosen and random
+  spellings.
 - A changed letter changes only the pixels near its part and its handwritten copy, and for a
   question mark the tail. That's tried on chosen and random spellings of 1 to 150 letters.
 - Crossing strokes are darker, and the coloring misses its edges.
