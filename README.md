@@ -71,40 +71,39 @@ has a small snore.
 
 ## What's proved, and what's tested
 Proved, for every spelling and seed:
-- **The anatomy** has one part for each letter. A part is a ruffle just when its letter is an r, a
-  belly just when it's an o, and swollen just when it was read as a capital. The tail's count of
-  curls is the number of letters that were read as a question mark. A letter's part doesn't depend
-  on any other letter, and the face, ears, coat and tail tip depend on none.
+- **The anatomy** has one part for each letter. Each r is a ruffle, each o is a belly and each
+  capital is swollen, and no other letter is. The tail counts one curl for each question mark. A
+  letter's part doesn't depend on any other letter, and the face, ears, coat and tail tip depend on
+  none.
 - **The plan of the body,** in any pose, has a stretch for each letter up to 60, with that letter's
-  part. A stretch is marked to bulge just when its letter is a capital or is going off. Past 60, it
-  has every kind of part among its letters and none that isn't theirs. It's marked to bulge just
+  part. It's marked to bulge just when that letter is a capital or is going off. Past 60 letters, a
+  shared stretch has every kind of part among its letters, and no others. It's marked to bulge just
   when one of them is a capital, or the first is going off.
 - **The list of frames** tells the story in the order above, fills its rows, and sounds every letter
   once, from first to last. Up to 29 letters each get a frame of their own.
-- **The sheet** is a PPM header and exactly the pixels that it promises, and has each frame of that
-  list, as it was drawn, in reading order.
-- **A scene** calls for one body and one face, and both belong to the creature that it was given. So
-  does any spelling that it writes.
-- **The handwriting,** given the letters that are going off, calls for the last 18 up to there, in
-  order, and for the red pen on just those that are going off. It gives each a room at least 25
-  pixels wide, between the frame's sides, and at least 2 clear pixels to the right of those before
-  it. That the ink stays in its room is only tested.
-- **A stroke** never lightens a pixel. The formula that lays ink on one darkens each of its red,
-  green and blue that the ink absorbs, unless that's already zero.
-- **The timeline** behind the cues and the sound has the sheet's list of frames, in order. It starts
-  at 0, has no gaps, and gives each frame the length that its scene calls for.
-- **The sound** is a WAV header and exactly the samples that it promises, and is as long as that
-  timeline. A growl frame's letters take turns of 160 ms while it's up, and after a turn's first
-  10 ms there's only that letter's noise. After their first 10 ms, the mortified frames are silent.
-- **A changed letter** changes no sample outside its beat and the 10 ms that follow.
-- **A letter's noise** is silence for a space or a dash. For a capital it's exactly twice that of a
-  small letter with the same kind of part.
+- **The sheet** is a whole PPM picture, with each frame of that list in reading order.
+- **Each frame** draws one body and one face, and both are your creature's. Any growl that it writes
+  is your spelling.
+- **The handwriting** is the last 18 letters heard, in order, with the red pen for just those that
+  are going off. Each letter gets a space of its own, at least 25 pixels wide and between the
+  frame's sides. The spaces are at least 2 pixels apart.
+- **Ink** never lightens a pixel. Where it wets one, it darkens each of the red, green and blue that
+  it absorbs, unless that's already zero.
+- **The timeline** behind the cues and the sound has the sheet's frames, in order. It starts at 0,
+  has no gaps, and gives each frame its scene's length.
+- **The sound** is a whole WAV, exactly as long as that timeline. A growl frame's letters take turns
+  of 160 ms while it's up, and after a turn's first 10 ms there's only that letter's noise. After
+  their first 10 ms, the mortified frames are silent.
+- **Swapping one letter for another** changes no sound outside its beat and the 10 ms that follow.
+- **A letter's noise** is silence for a space or a hyphen (-), though not for a longer dash. A
+  capital's is exactly twice its small letter's.
 
 The compiler also checks that making a sheet, a sound or the cues reads no clock, file or other
 outside thing, so the same spelling and seed give the same ones.
 
 The proofs stop short of the picture: none says where ink lands, how large a thing is, what it
-looks like or whether something covers it. That's only tested, mostly on pixels:
+looks like or whether something covers it. Nor is it proved that the body and the handwriting are
+told the right letters to show going off. All that is only tested, mostly on pixels:
 - The sweater, the desks, the clock and the sign, the hand, the biscuit and the pencil case are in
   their frames.
 - In every pose a ruffle, a belly, a swelling and a curl are drawn, and the creature keeps its coat,
@@ -113,9 +112,10 @@ looks like or whether something covers it. That's only tested, mostly on pixels:
   letters. On one of 3, 8 or 12, a part that stands out from the body still shows among bellies.
 - The bulge, the jump, the rings and the red letters follow the sound from head to tail.
 - Handwritten letters have 2 bare pixels between them and stay clear of the frame's edges, red or
-  violet. An m is wider than an n, a w than a v, and a W than a V. Fitting a letter to its room
+  violet. An m is wider than an n, a w than a v, and a W than a V. Fitting a letter to its space
   leaves it four fifths of its height, and it's taller in red. That's tried on chosen and random
-  spellings.
+  spellings, mostly without the creature, whose tall parts can run through the letters as they go
+  off.
 - A changed letter changes only the pixels near its part and its handwritten copy, and for a
   question mark the tail. That's tried on chosen and random spellings of 1 to 150 letters.
 - Crossing strokes are darker, and the coloring misses its edges.
