@@ -1,5 +1,39 @@
 # Reviews
 
+## 2027-01-07, a second look at the same code (f5829b4)
+No new bug. What the review below found is still open.
+
+### For the owner to decide
+- **A long run of o's loses its coat.** With 60 o's and `--seed 2`, the body is yellow with stripes
+  in frame 15. In frame 51, where it bunches up to eat, the outlines crowd together and it's nearly
+  black. It's dark in frame 54 too. At 45 o's it's partly dark, and at 30 it's fine. NOTES.md lets
+  parts cover each other, and the head keeps its color, but SPEC.md wants the creature recognizable
+  in every pose.
+- **A character that nobody can see counts as a letter.** `"$(printf 'grrrp\342\200\213')"` ends in
+  a zero-width space, as pasted text may, and looks just like `grrrp`. It gets a patch, a squiggle
+  and a beat, and 36 frames in place of 30. A byte-order mark, a soft hyphen and a direction mark
+  are patches too. README.md makes "anything else" a patch, but NOTES.md says that a letter is "a
+  character as a person sees it".
+- **A growl in another script is all patches and squiggles.** `урррр`, `ぐぅぅぅ〜` and `12345` give the
+  same WAV, byte for byte. That's as written, but a friend can't read the first two off the sheet.
+
+### What was tried, on the built program
+- The ticket, against a build of f60fe3c, from before it. For 150 random spellings and seeds, the
+  sound, the cues and the parts were the same. Pixels changed only in the top 106 rows of the growl
+  and mortified frames. In 624 sheets with one written letter, and 200 of dots, commas and dashes,
+  every letter kept four fifths of its height.
+- Hidden parts: 338 pairs that differ in one letter or its case, of 5 to 60 letters. Each change
+  showed on the body. But a lone o among 59 R's can vanish while it eats, as NOTES.md allows.
+- Poses, by eye: peeking, tiptoeing, eating and sleeping for 1 to 55 letters, faces for 12 seeds,
+  and every handwritten glyph.
+- Sound: every ordered pair of kinds of part, in small letters and in capitals, with seeds 0, 5 and
+  the largest. No join measured as a click, and no sample reached full scale. Nobody has listened.
+- The same bytes on one core, and in another locale and time zone.
+- Arguments: seeds out of range, repeated options, and spellings that look like options.
+- Saving: names that are long, odd or not UTF-8, a loop of links, a file-size limit, appending
+  through /dev/stdout, and 90 runs sent a signal at different moments. A stopped run left the old
+  file whole, and no stray file.
+
 ## 2027-01-07, of c128894
 One small bug, and no panic, lost data or slow input.
 
