@@ -261,6 +261,13 @@ test "a name that promises another kind of file is refused, with the option at f
   with_tool(() => expect_refusal("grrrp {option}", out, words))
 }
 
+test "the sheet isn't saved as a .png, or the sound as an .mp3" with scenarios {
+  with_tool(() => {
+    expect_refusal("grrrp", "growl.png", ".ppm")
+    expect_refusal("grrrp --sound", "growl.MP3", ".wav")
+  })
+}
+
 test "only the end of a name counts" with scenarios {
   arguments =
     each("--sound -o O.WAV", "--sound -o o.ppm.1", "--cues -o o.wav.txt", "--parts -o wav")
