@@ -268,9 +268,31 @@ test "the sheet isn't saved as a .png, or the sound as an .mp3" with scenarios {
   })
 }
 
+test "whatever is made, a name for a format that it never writes is refused, with the ending to use"
+    with scenarios {
+  (option, ending) =
+    each(("", ".ppm"), ("--sound", ".wav"), ("--cues", ".txt"), ("--parts", ".txt"))
+  with_tool(() => {
+    for format in "svg png jpg jpeg gif webp bmp pdf mp3 ogg flac m4a mp4".words() {
+      loud = format.upper_ascii()
+      for out in ["growl.{format}", ".{loud}", "growl{ending}.{loud[..1]}{format[1..]}"] {
+        expect_refusal("o {option}", out, ending)
+      }
+    }
+  })
+}
+
 test "only the end of a name counts" with scenarios {
-  arguments =
-    each("--sound -o O.WAV", "--sound -o o.ppm.1", "--cues -o o.wav.txt", "--parts -o wav")
+  arguments = each(
+    "--sound -o O.WAV",
+    "--sound -o o.ppm.1",
+    "--cues -o o.wav.txt",
+    "--parts -o wav",
+    "--cues -o o.png.txt",
+    "--parts -o png",
+    "--parts -o o.apng",
+  )
+
   with_tool(() => { expect run_command("o {arguments}") == CommandResult {} })
 }
 
