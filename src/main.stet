@@ -24,7 +24,12 @@ Options is cli.Cli {
 }
 
 // What the command makes. Each but the sheet is asked for by the option with its name.
-type Product = sheet | sound | cues | parts
+table Product | ending: LogLine {
+  sheet       | ".ppm"
+  sound       | ".wav"
+  cues        | ".txt"
+  parts       | ".txt"
+}
 
 fn Options.product(self) -> Product {
   if @sound { :sound } else if @cues { :cues } else if @parts { :parts } else { :sheet }
@@ -47,6 +52,9 @@ fn refusal(product: Product, letter_count: Size, is_to_terminal: Bool) -> LogLin
   none
 }
 
+// The endings of formats that the command never writes.
+const foreign_endings = ".svg .png .jpg .jpeg .gif .webp .bmp .pdf .mp3 .ogg .flac .m4a .mp4"
+
 // Why a file's name would promise something that isn't in it, if it would.
 fn naming_refusal(product: Product, name: Str) -> LogLine? {
   lowercase = name.lower_ascii()
@@ -57,6 +65,10 @@ fn naming_refusal(product: Product, name: Str) -> LogLine? {
 
   if lowercase.ends_with(".ppm") and product != :sheet {
     return "--out names a .ppm file, so leave out --{product}, or choose another name"
+  }
+
+  if foreign_endings.words().any(ending => lowercase.ends_with(ending)) {
+    return "--out names another kind of file, so end it in {product.ending} for the {product}"
   }
 
   none
