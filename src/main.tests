@@ -228,6 +228,15 @@ test "a terminal isn't given the sound, even by name" with scenarios {
   })
 }
 
+test "a terminal isn't given the sheet by name" with scenarios {
+  out = each("/dev/stdout", "/dev/tty")
+  with_tool(() => {
+    refused = run_command("a --out {out}", has_terminal: true)
+    expect refused.exit_code == 2
+    expect refused == run_command("a", has_terminal: true)
+  })
+}
+
 test "the sound is refused past 1000 letters, and the cues aren't" with scenarios {
   with_tool(() => {
     expect_refusal("r".repeat(1001) + " --sound", "long.wav", "1000")
