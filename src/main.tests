@@ -237,6 +237,21 @@ test "a terminal isn't given the sheet by name" with scenarios {
   })
 }
 
+test "by any of its usual names, a terminal is given only text" with scenarios {
+  product = each(Product.all)
+  out = each("/dev/stdout", "/dev/fd/1", "/dev/stderr", "/dev/fd/2", "/dev/tty", "/dev/pts/0")
+  asked = if product == :sheet { "a" } else { "a --{product}" }
+  with_tool(() => {
+    named = run_command("{asked} --out {out}", has_terminal: true)
+    if product is :cues | :parts {
+      expect named.exit_code != 2
+    } else {
+      expect named.exit_code == 2
+      expect named == run_command(asked, has_terminal: true)
+    }
+  })
+}
+
 test "the sound is refused past 1000 letters, and the cues aren't" with scenarios {
   with_tool(() => {
     expect_refusal("r".repeat(1001) + " --sound", "long.wav", "1000")

@@ -17,6 +17,11 @@ expect_whole_ppm() {
 expect_whole_ppm saved.ppm
 cmp printed.ppm saved.ppm
 
+# /dev/stdout takes the sheet when it's a pipe or a file.
+"$PROGRAM" grrrp --out /dev/stdout | cmp - saved.ppm
+"$PROGRAM" grrrp --out /dev/stdout > named.ppm
+cmp named.ppm saved.ppm
+
 # Linux allows one argument up to 128 KB. A growl that long still gets a whole sheet, even with
 # every kind of part on every stretch.
 longest=$(yes 'grrRRoOwl? abcdefhijkmnpqstuvxyz!.7' | tr -d '\n' | head -c 131000)
