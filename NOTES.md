@@ -52,8 +52,8 @@ None.
 - These are refused with exit code 2, and nothing is written:
   - an empty spelling
   - more than one of `--sound`, `--cues` and `--parts`
-  - printing the sheet or the sound to a terminal. For the sound, that includes an `--out` that's
-    one of a terminal's usual names, such as /dev/tty, or /dev/stdout when that's a terminal
+  - printing the sheet or the sound to a terminal. That includes an `--out` that's one of a
+    terminal's usual names, such as /dev/tty, or /dev/stdout when that's a terminal
   - `--sound` for more than 1000 letters
   - an `--out` name that ends in .wav without `--sound`, or in .ppm with any of those three options,
     in capitals or not

@@ -99,7 +99,7 @@ fn main() -> u8 {
   product = options.product()
   letters = spelling.read(options.spelling)
   is_to_terminal = if options.out is some(out) {
-    product == :sound and names_terminal(out.text())
+    names_terminal(out.text())
   } else {
     Terminal.is_terminal(:output)
   }
