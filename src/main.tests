@@ -184,6 +184,23 @@ test "it lists where each frame is and when it's up" with scenarios {
   })
 }
 
+test "characters that can't be seen add no part and no frame" with scenarios {
+  with_tool(() => {
+    expect run_command("'grrrp\u{200b}' --cues")
+      == CommandResult { stdout: opening_cues + grrrp_cues }
+    expect run_command("'\u{feff}gr\u{ad}r\u{200e}rp\u{200b}\r' --parts") == CommandResult {
+      stdout: "g  a gullet pouch\nr  a ruffle\nr  a ruffle\nr  a ruffle\np  a pom-pom\n",
+    }
+
+    expect run_command("'o…‼—👩\u{200d}🍳\u{2060}' --parts") == CommandResult {
+      stdout: "o  a round stretch of belly\n.  a button\n!  a flag\n"
+        + "—  a sewn-on patch\n👩  a sewn-on patch\n",
+    }
+
+    expect_refusal("'\u{200b}\u{200e}\t'", "empty.ppm", "needs at least one letter")
+  })
+}
+
 test "the cues can be saved, or read on a terminal" with scenarios {
   with_tool(() => {
     expect run_command("grrrp --cues -o cues.txt") == CommandResult {}
