@@ -71,7 +71,9 @@ table feature_of(lowercase: Char) -> Feature {
 
 // One character as a person sees it. `symbol` is that character without its accents, or a plain ?
 // for a question mark of any kind.
-pub data Letter { symbol: Char, is_capital: Bool }
+pub data Letter { symbol: Char, is_capital: Bool } where not is_unseen(symbol)
+
+fn is_unseen(typed: Char) -> Bool { unicode.category(typed) is :format | :control }
 
 pub fn Letter.feature(self) -> Feature {
   claim (result == :ruffle) == (@symbol is 'r' | 'R')

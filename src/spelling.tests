@@ -24,6 +24,48 @@ fn characters() -> List<Char> {
   List.filled_by(0x110000, code => u32(code)).filter_map(code => Char.of(code))
 }
 
+fn is_format_or_control(typed: Char) -> Bool { unicode.category(typed).label is "Cf" | "Cc" }
+
+test "every character is a letter, but for the format and control characters" {
+  set_time_limit(120s)
+  miscounted = characters()
+    .filter(typed => read("{typed}").size != if is_format_or_control(typed) { 0 } else { 1 })
+  expect (miscounted.size, miscounted.first()) == (0, none)
+}
+
+test "a format or control character changes nothing, even in the middle of a letter" {
+  set_time_limit(120s)
+
+  // These have a lone accent, an accent on a letter, a flag, a Korean syllable in pieces, an
+  // Indian conjunct and two joined emoji.
+  spellings = [
+    "\u{301}Gro\u{308}p?",
+    "🇫🇷 \u{1112}\u{1161}\u{11ab} क्ष",
+    "👩🏽\u{200d}🍳o❤\u{fe0f}\u{200d}🔥",
+  ]
+
+  for unseen in characters().filter(is_format_or_control) {
+    for typed in spellings {
+      for at in unicode.char_indices(typed).map(((at, _)) => at) + [typed.size] {
+        expect read("{typed[..at]}{unseen}{typed[at..]}") == read(typed)
+      }
+    }
+  }
+}
+
+test "an emoji that's joined from several is one letter" {
+  joined = each(
+    "👩\u{200d}🍳",
+    "👨\u{200d}👩\u{200d}👧\u{200d}👦",
+    "🏳\u{fe0f}\u{200d}🌈",
+    "🏴\u{e0067}\u{e0062}\u{e0073}\u{e0063}\u{e0074}\u{e007f}",
+  )
+
+  expect features("r{joined}{joined}o") == [:ruffle, :patch, :patch, :belly]
+}
+
+expect read("👩🍳").size == 2 and read("👩\u{200b}🍳").size == 2
+
 // These are the punctuation marks and dingbats that Unicode names as a question mark, a question
 // exclamation mark or an interrobang, in the order of their codes.
 const named_question_marks = "?¿\u{37e}\u{55e}\u{61f}\u{1367}\u{1945}‽⁇⁈⁉❓❔\u{2cfa}\u{2cfb}⸘⸮"
