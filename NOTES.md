@@ -18,10 +18,13 @@ None.
    the sound always agree.
 10. I get a whole WAV, or a message that says why not.
 11. Whatever I type, no two letters of the handwriting touch, and none is cut off by the frame.
+12. Format and control characters never become parts of my creature.
 
 ## Other rules
 - A letter is a character as a person sees it. Accents are ignored, so ö is an o. A letter in its
   own right such as ø, a sign that spells several such as ™, and a lone accent are each a patch.
+  So are long dashes and other scripts' letters.
+- A sign that repeats one character counts as that character, once: …, ‼ and Ⅲ are one ., ! and I.
 - Every script's question mark counts as a ?, and so do ¿, ❓, ⁉ and ‽.
 - Frames stay 600 by 400, however long the spelling. So past 60 letters two r's may share a ruffle,
   and on a crowded body one part may cover another.
@@ -50,7 +53,7 @@ None.
 - The crunch is in the fourth comfort frame, where the biscuit is bitten, and the snore is in the
   sixth, which has the Z's. The other four are silent.
 - These are refused with exit code 2, and nothing is written:
-  - an empty spelling
+  - a spelling with no letter: an empty one, or one of only format and control characters
   - more than one of `--sound`, `--cues` and `--parts`
   - printing the sheet or the sound to a terminal. That includes an `--out` that's one of a
     terminal's usual names, such as /dev/tty, or /dev/stdout when that's a terminal

@@ -39,6 +39,16 @@ A spelling can be any length. Past 29 letters, some go off together. Past 60, ne
 stretch of body, which has one of each kind of part among them, and swells if any is a capital.
 Where the body is crowded, one part can cover another.
 
+The characters in two of Unicode 17's general categories are dropped, and no others:
+- **Control (Cc):** U+0000 to U+001F and U+007F to U+009F, which include the tab, the newline and
+  the carriage return.
+- **Format (Cf),** such as the zero-width space, joiner and non-joiner, the word joiner, the
+  byte-order mark, the soft hyphen, the direction marks and the tag characters.
+
+The sheet, the sound, the cues and the parts are the same as without them, except that an emoji
+that's joined from several stays one letter. A spelling with no letter left is refused. Other blank
+characters, such as the line separator (U+2028) and the Hangul filler (U+3164), are still letters.
+
 ## The cues
 `--cues` gives a line for each frame, in reading order: its number, its left and top in pixels, its
 start and length in milliseconds, and its scene. A growl frame adds its first and last letters.

@@ -17,7 +17,7 @@ data Options {
   where [sound, cues, parts].count(is_asked => is_asked) <= 1,
     "choose only one of --sound, --cues and --parts"
 
-type Spelling = Text where not it.is_empty(), "needs at least one letter"
+type Spelling = Text where not spelling.read(it).is_empty(), "needs at least one letter"
 
 Options is cli.Cli {
   spelling as "SPELLING", seed as "-s --seed", out as "-o --out"

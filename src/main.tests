@@ -68,7 +68,7 @@ test "a kill or a power loss leaves the old file or the new one" with scenarios 
 
 test "the list of parts passes no control character to the terminal" with scenarios {
   with_tool(() => {
-    expect run_command("'\u{1b}' --parts")
+    expect run_command("'\u{1b}\u{2028}' --parts")
       == CommandResult { stdout: "\u{fffd}  a sewn-on patch\n" }
   })
 }

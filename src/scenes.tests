@@ -82,8 +82,8 @@ test "the letter that's going off is the one that bulges" {
 
 test "whatever is typed gets a face" (typed: Text, seed: u64, frame: u8) {
   set_time_limit(120s)
-  if typed.is_empty() { return }  // The command refuses this.
   growler = creature.grow(spelling.read(typed), seed)
+  if growler.parts.is_empty() { return }  // The command refuses this.
   story = storyboard.frames(growler.parts.size)
   check_face_shows_in(story[Int(frame) % story.size], growler, seed)
 }

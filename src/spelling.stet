@@ -83,11 +83,27 @@ pub fn Letter.feature(self) -> Feature {
   feature_of(@symbol.lower_ascii())
 }
 
+const joiner = '\u{200d}'
+
 pub fn read(typed: Str) -> List<Letter> {
-  var letters = List<Letter>()
-  for grapheme in unicode.graphemes(typed) {
-    symbol = symbol_of(grapheme)
-    letters.push(Letter { symbol, is_capital: unicode.is_upper(symbol) })
+  // What can't be seen is dropped first, so that it can't split a letter in two.
+  var visible = "", joints = Set<Int>()
+  for character in typed.chars {
+    if character == joiner and not visible.is_empty() { joints.add(visible.size) }
+    if not is_unseen(character) { visible.push_char(character) }
+  }
+
+  var letters = List<Letter>(), previous: Str = "", start = 0
+  for grapheme in unicode.graphemes(visible) {
+    // An emoji that was joined to the one before it is part of that letter.
+    is_joined = joints.has(start) and unicode.grapheme_count("{previous}{joiner}{grapheme}") == 1
+    if not is_joined {
+      symbol = symbol_of(grapheme)
+      letters.push(Letter { symbol, is_capital: unicode.is_upper(symbol) })
+    }
+
+    previous = grapheme
+    start += grapheme.size
   }
 
   letters

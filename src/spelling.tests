@@ -1,7 +1,7 @@
 fn features(typed: Str) -> List<Feature> { read(typed).map(letter => letter.feature()) }
 
 expect features("grrrp?") == [:gullet, :ruffle, :ruffle, :ruffle, :pompom, :curl]
-expect features("7й🍪\n") == [:patch, :patch, :patch, :patch]
+expect features("7й🍪—") == [:patch, :patch, :patch, :patch]
 expect read("oOÖЖ?").map(letter => letter.is_capital) == [false, true, true, true, false]
 
 test "each letter of the alphabet has a feature of its own, in either case" {
@@ -16,7 +16,9 @@ test "accents and full-width forms count as their plain letters" {
 }
 
 test "any text has a letter for each character that a person sees" (typed: Text) {
-  expect read(typed).size == unicode.grapheme_count(typed)
+  visible = typed.char_list().filter(one => not is_format_or_control(one)).map(one => "{one}")
+  expect read(visible.join("")).size == unicode.grapheme_count(visible.join(""))
+  expect read(typed.replace("\u{200d}", "")) == read(visible.join(""))
 }
 
 // Every character there is.
@@ -82,6 +84,10 @@ test "a lone accent or a sign such as ™ is a patch, and a Korean syllable is l
   expect read("꼬르륵").map(letter => letter.symbol) == ['꼬', '르', '륵']
 }
 
+test "a sign that repeats one character counts as that character, once" {
+  expect read("…‼Ⅲ") == read(".!I")
+}
+
 // What a character spells, whatever its style, its accents and its repeats.
 fn spelled_by(typed: Char) -> Set<Char> {
   Set.of(
@@ -94,6 +100,7 @@ fn spelled_by(typed: Char) -> Set<Char> {
 test "no character is read as something that it doesn't spell" {
   set_time_limit(120s)
   misread = characters().filter(typed => {
+    if is_format_or_control(typed) { return false }
     symbol = read("{typed}")[0].symbol
     symbol != '?'
       and (spelled_by(symbol) != spelled_by(typed) or symbol.is_space() != typed.is_space())

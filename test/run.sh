@@ -56,8 +56,9 @@ expect_wav_for saved.wav grrrp
 cmp printed.wav saved.wav
 "$PROGRAM" grrrp --sound --out /dev/stdout | cmp - saved.wav
 
-# It takes 1000 letters, even where they're more than 1000 bytes. The cues take any number.
-thousand="ö❓$(printf %s "$longest" | head -c 998)"
+# It takes 1000 letters, even where they're more than 1000 bytes, or come with a tab and a
+# zero-width space. The cues take any number.
+thousand="ö❓$(printf '\t\342\200\213%s' "$longest" | head -c 1002)"
 "$PROGRAM" "$thousand" --sound --out thousand.wav
 expect_wav_for thousand.wav "$thousand"
 "$PROGRAM" "$longest" --cues | grep -q 'growl [0-9]*-131000$'
