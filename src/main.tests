@@ -381,6 +381,16 @@ test "wide letters can be told apart on the saved sheet" with scenarios {
   })
 }
 
+test "a wing, an antler or the rings aren't among the letters on the saved sheet" with scenarios {
+  set_time_limit(120s)
+  typed = each("grrWrrp", "grrYYYp", "WOOWOOP", "BLUBBLUB")
+  with_tool(() => {
+    expect run_command("{typed} --out wing.ppm") == CommandResult {}
+    saved = read_file_bytes("wing.ppm") else panic("the sheet was saved")
+    expect handwriting_in(saved, 22) == "vvvr"
+  })
+}
+
 const ten_letter_cues = """
   19 0 1200 4500 160 growl 1-1
   20 600 1200 4660 160 growl 2-2
