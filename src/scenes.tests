@@ -1,7 +1,7 @@
 import random
 import ./canvas { Canvas, Color, rgb }
 import ./geometry { Point, whole }
-import ./helpers { differences, middle, painted }
+import ./helpers { differences, inked, middle, painted }
 import ./pens
 import ./spelling
 import ./storyboard
@@ -415,4 +415,50 @@ test "any mash of keys, with any seed, shows its face and fits its frame" (
   frame = story[rng.below(story.size)]
   check_face_shows_in(frame, growler, seed)
   check_fits_in(frame, growler, seed)
+}
+
+// The frames of the growl, and the mortified ones.
+fn written_frames(letter_count: Size) -> List<Frame> {
+  storyboard.frames(letter_count).filter(frame => frame is :sounding(_) | :mortified(_))
+}
+
+// Checks that from the top of the frame to 2 pixels below the lowest letter, every pixel is just as
+// it would be with only the handwriting in the picture.
+fn check_writing_is_clear_in(frame: Frame, growler: Creature, wobble: u64) {
+  count = growler.parts.size
+  loud = if frame is :sounding(run) { run } else { Run { first: count, end: count } }
+  var alone = Sketch.new(width, 120, wobble)
+  marks.draw_growl(edit alone, growler.parts, loud, pose_in(frame, count))
+  lowest = inked(alone.canvas).last() else return  // Spaces leave no ink.
+  band = (whole(lowest.y) + 3) * width * 3
+  is_clear = picture(growler, frame, wobble).pixels[..band] == alone.canvas.pixels[..band]
+  expect (frame, is_clear) == (frame, true)
+}
+
+// A j or a comma hangs as low as any letter does.
+test "no kind of part touches the handwriting, small or swollen, going off or not" {
+  set_time_limit(120s)
+  (count, at) = each((3, 2), (7, 3), (10, 5), (15, 3), (22, 16))
+  for seed, symbol in keys.char_list() {
+    typed = "jj,".repeat(8)[..at] + "{symbol}".repeat(count - at)
+    growler = creature.grow(spelling.read(typed), u64(seed))
+    for frame in [Frame.sounding(Run { first: at, end: at + 1 }), :mortified(count % 6)] {
+      check_writing_is_clear_in(frame, growler, u64(seed))
+    }
+  }
+}
+
+test "at any length, the rings and the tallest part stay clear of the handwriting" {
+  set_time_limit(120s)
+  count = each(each(1..=16), 20, 28, 29, 45, 60, 150)
+  growler = creature.grow(spelling.read("jW".repeat(count)[count..]), u64(count))
+  for frame in written_frames(count) { check_writing_is_clear_in(frame, growler, u64(count)) }
+}
+
+test "whatever is typed, nothing touches the handwriting" (count: Length, seed: u64) {
+  set_time_limit(120s)
+  var rng = random.new(seed +% u64(count))
+  growler = creature.grow(spelling.read(mash(count, edit rng)), seed)
+  frames = written_frames(count)
+  check_writing_is_clear_in(frames[rng.below(frames.size)], growler, seed)
 }
