@@ -19,6 +19,7 @@ None.
 10. I get a whole WAV, or a message that says why not.
 11. Whatever I type, no two letters of the handwriting touch, and none is cut off by the frame.
 12. Format and control characters never become parts of my creature.
+13. Whatever I type, nothing of the creature or its rings touches my handwriting.
 
 ## Other rules
 - A letter is a character as a person sees it. Accents are ignored, so ö is an o. A letter in its
@@ -37,6 +38,10 @@ None.
 - The handwriting shows the last 18 letters heard, with a squiggle for any that it has no glyph for.
 - There are at least 2 pixels between the ink of neighboring handwritten letters, red or violet. By
   rule 2 a wide letter can't push the others along, so it's narrowed to fit its own share of the line.
+- There are at least 2 pixels of bare paper between a handwritten letter and the creature or its
+  rings. In the growl and mortified frames the creature ducks: its arches flatten as far as they
+  have to, and a part that would still be too tall is squashed. A capital's part stays the larger.
+  By rule 2 it ducks under the lowest letter that there could be, whatever is written.
 - A handwritten m is wider than an n, a w than a v, and a W than a V. Narrowing leaves a letter at
   least four fifths of its height, and a red one is taller than it will be in violet.
 - The letters m, w, M and W are written with a finer nib, and a red dot, comma or dash with a broad one.

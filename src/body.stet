@@ -15,7 +15,7 @@ import ./trimmings
 
 // One stretch of body where it lies, at its own size. If several letters share it, it has one part
 // of each kind among them.
-data Stretch { parts: List<Part>, place: Place, is_bulging: Bool }
+data Stretch { parts: List<Part>, place: Place, is_bulging: Bool, ceiling: F64? }
 
 fn Stretch.has(self, feature: Feature) -> Bool { @parts.any(part => part.feature == feature) }
 
@@ -36,8 +36,8 @@ pub fn draw_from_neck(edit sketch: Sketch, creature: Creature, pose: Pose) {
   var outlines: List<List<Point>> = [trunk(stretches, pose)]
   for stretch in stretches {
     for part in stretch.parts {
-      trimmings.draw_behind(edit sketch, part, stretch.place, fine_pen)
-      outlines += trimmings.bulges(part, stretch.place)
+      trimmings.draw_behind(edit sketch, part, stretch.place, stretch.ceiling, fine_pen)
+      outlines += trimmings.bulges(part, stretch.place, stretch.ceiling)
     }
 
     if stretch.is_bulging { outlines.push(stretch.place.oval(0, 0, 29, girth)) }
@@ -66,7 +66,9 @@ pub fn draw_from_neck(edit sketch: Sketch, creature: Creature, pose: Pose) {
 fn is_under_belly(stretch: Stretch, at: Int) -> Bool { stretch.has(:belly) and at % 10 >= 3 }
 
 fn draw_over(edit sketch: Sketch, stretch: Stretch, pen: Pen) {
-  for part in stretch.parts { trimmings.draw_over(edit sketch, part, stretch.place, pen) }
+  for part in stretch.parts {
+    trimmings.draw_over(edit sketch, part, stretch.place, stretch.ceiling, pen)
+  }
 }
 
 // A belly is wider than its stretch, so it has to go around its neighbors' low parts.
@@ -122,7 +124,10 @@ fn lay_out(creature: Creature, pose: Pose) -> List<Stretch> {
     // It swells more upward than lengthways, so as not to hide its neighbors.
     place = pose.stretch(at).scaled(pose.build.scale).stretched(size.sqrt(), size * pose.swell)
     is_bulging = is_swollen or is_sounding
-    stretches.push(Stretch { parts: one_of_each_kind(parts), place, is_bulging })
+
+    // A capital's part starts from a higher back, so a small letter's stops lower to stay smaller.
+    ceiling = pose.ceiling.map(y => if is_swollen { y } else { y + 28 * pose.build.scale })
+    stretches.push(Stretch { parts: one_of_each_kind(parts), place, is_bulging, ceiling })
   }
 
   stretches

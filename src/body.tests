@@ -268,19 +268,27 @@ test "a capital L has a larger leaf than a small l" {
     > painted(portrait("ele"), pens.green).size * 13 / 10
 }
 
-// The area of a box around the part of a growl's middle letter, when it's drawn by itself.
-fn area_of_part(symbol: Str, count: Size) -> Int {
-  growler = creature.grow(spelling.read(lone(symbol, count / 2, count)), 1)
-  stretch = lay_out(growler, standing(count))[count / 2]
+// The ink of one letter's part, when it's drawn by itself.
+fn ink_of_part(symbol: Str, at: Size, posed: Pose) -> List<Point> {
+  growler = creature.grow(spelling.read(lone(symbol, at, posed.build.stretches)), 1)
+  stretch = lay_out(growler, posed)[at]
   var page = Sketch.new(600, 400, 1)
-  trimmings.draw_behind(edit page, stretch.parts[0], stretch.place, pens.detail)
+  trimmings.draw_behind(edit page, stretch.parts[0], stretch.place, stretch.ceiling, pens.detail)
   draw_over(edit page, stretch, pens.detail)
-  for bulge in trimmings.bulges(stretch.parts[0], stretch.place) { page.shape(bulge, pens.pink) }
+  for bulge in trimmings.bulges(stretch.parts[0], stretch.place, stretch.ceiling) {
+    page.shape(bulge, pens.pink)
+  }
+
   if stretch.has(:belly) {
     draw_belly(edit page, stretch.place, pens.pink, pens.outline)
   }
 
-  box = geometry.bounds([inked(page.canvas)])
+  inked(page.canvas)
+}
+
+// The area of a box around the part of a standing creature's middle letter.
+fn area_of_part(symbol: Str, count: Size) -> Int {
+  box = geometry.bounds([ink_of_part(symbol, count / 2, standing(count))])
   geometry.whole((box.high.x - box.low.x) * (box.high.y - box.low.y))
 }
 
@@ -288,4 +296,32 @@ test "every capital's part is larger than its small letter's" {
   (small, count) = (each("abcdefghijklmnopqrstuvwxyz".char_list()), each(1, 7, 16))
   (plain, swollen) = (area_of_part("{small}", count), area_of_part("{small}".upper_ascii(), count))
   expect swollen > plain * 12 / 10
+}
+
+// The 18th of 19 letters is also cramped by the side of the frame.
+test "under the handwriting, a part still stands out, and a capital's is still the larger" {
+  set_time_limit(120s)
+  (at, count) = each((0, 1), (3, 7), (5, 12), (17, 19))
+  frame = each(storyboard.Frame.sounding(runs.Run { first: at, end: at + 1 }), :mortified(5))
+  posed = scenes.pose_in(frame, count)
+  symbols = standing_out.trim_suffix("!")
+  check_stand_out(symbols, "e", at, posed)
+  check_stand_out(symbols.upper_ascii(), "E", at, posed)
+  for small in symbols.char_list().map(symbol => "{symbol}") {
+    is_larger =
+      ink_of_part(small.upper_ascii(), at, posed).size > ink_of_part(small, at, posed).size
+    expect (small, is_larger) == (copy small, true)
+  }
+}
+
+// Checks that each of these letters, in place of a plain one, changes the picture beyond the trunk.
+fn check_stand_out(symbols: Str, plain: Str, at: Size, posed: Pose) {
+  (count, scale) = (posed.build.stretches, posed.build.scale)
+  without = headless(lone(plain, at, count), posed)
+  place = lay_out(creature.grow(spelling.read(lone(plain, at, count)), 1), posed)[at].place
+  for symbol in symbols.chars {
+    showing = differences(headless(lone("{symbol}", at, count), posed), without)
+      .count(spot => (spot - place.origin).dot(place.down).abs() > 36 * place.down.length_squared())
+    expect (symbol, F64(showing) > 300 * scale * scale) == (symbol, true)
+  }
 }

@@ -50,6 +50,17 @@ const letters_across = 18
 
 fn line_width(slots: Int) -> Int { min(58 * slots, 530) }
 
+// A letter's size is in pixels for each unit of its glyph.
+fn letter_size(slots: Int, is_loud: Bool) -> F64 {
+  fraction(line_width(slots), slots) / 8.5 * if is_loud { 1.25 } else { 1.0 }
+}
+
+// Ink that's below this y is more than 2 pixels from the handwriting, whatever its letters are. The
+// lowest is a red comma, whose ink can hang 2.75 units and 6 pixels under a baseline at 81.
+pub fn below_growl(letter_count: Size) -> F64 {
+  90 + 2.75 * letter_size(min(letter_count, letters_across), true)
+}
+
 // The line starts above the neck, or further left if it's long. It's shared out equally, whatever
 // the letters are, so that a changed letter doesn't push its neighbors along.
 fn room_for(slot: Int, slots: Int, neck_x: Size) -> Room {
@@ -117,7 +128,7 @@ pub fn draw_growl(edit sketch: Sketch, parts: [Part], loud: Run, posed: Pose) {
 
     is_loud = first + slot >= loud.first
     room = room_for(slot, slots, neck_x)
-    size = fraction(line_width(slots), slots) / 8.5 * if is_loud { 1.25 } else { 1.0 }
+    size = letter_size(slots, is_loud)
     baseline = Place.at(room.middle(), 76 + 5 * (0.9 * F64(slot)).sin())
     nib = nib_width(part.symbol, size, is_loud)
     pen = Pen { color: if is_loud { pens.red } else { pens.violet }, width: nib }

@@ -57,6 +57,7 @@ fn check_apart_and_whole(parts: [Part], loud: Run, wobble: u64) {
   // The ruling takes the frame's last columns.
   inside = Bounds { low: point(1, 1), high: point(596, 109) }
   expect boxes.all(box => inside.has(box.low) and inside.has(box.high))
+  expect boxes.all(box => box.high.y + 2 < below_growl(parts.size))
 }
 
 test "no letter touches its neighbors or the frame, in red or violet" {

@@ -18,6 +18,8 @@ pub const neck_length = 68.0
 // Half the thickness of a plain stretch, at a scale of 1.
 pub const girth = 32.0
 
+const jump_height = 22.0
+
 pub data Build {
   stretches: Int,
   length: F64,  // of the whole spine, at ease
@@ -72,6 +74,7 @@ pub data Pose {
   swell: F64 = 1,         // how much a held breath has blown up the whole body
   sounding: Run? = none,  // the letters that are going off
   wag: F64 = 0,           // the tail's turn, in radians
+  ceiling: F64? = none,   // the y that all of its ink has to stay below
 }
 
 // How a creature carries itself when it's on its feet.
@@ -83,6 +86,7 @@ pub data Stance {
   tilt: F64 = 0,             // of the head
   slither: F64 = 0,          // the height of a small wave that runs along the body
   phase: F64 = 0,            // of that wave, from 0 to 1
+  ceiling: F64? = none,      // the y that it ducks under
 }
 
 // The x of the head that puts a creature in the middle of its frame.
@@ -95,15 +99,25 @@ pub fn Build.stand(self, head_x: F64, stance: Stance, expression: Expression) ->
   level = floor_y - girth * @scale - 42 - stance.lift
   trunk_span = span - neck_length - rump_length(@scale)
   jolt_x = stance.jolt.map(along => neck_length + trunk_span * along)
+  rise = squeeze * @flattening(-squeeze * geometry.bounds([arches]).low.y, level, stance)
   points = arches.map(spot => {
     x = spot.x * squeeze
     wave = stance.slither * (x / 45 - 2 * pi * stance.phase).sin()
-    jump = if jolt_x is some(peak) { 22 * (-((x - peak) / 60).powi(2)).exp() } else { 0.0 }
-    point(head_x + x, level + spot.y * squeeze + wave - jump)
+    jump = if jolt_x is some(peak) { jump_height * (-((x - peak) / 60).powi(2)).exp() } else { 0.0 }
+    point(head_x + x, level + spot.y * rise + wave - jump)
   })
 
   head = Place.at(head_x, points[0].y - 24).turned(stance.tilt)
-  Pose { build: self, spine: Spine.new(points), head, expression }
+  Pose { build: self, spine: Spine.new(points), head, expression, ceiling: stance.ceiling }
+}
+
+// How much of their height the arches keep. Under a ceiling, they leave room above the spine for
+// the rings of sound, and for a capital's bulge with a part on top of it.
+fn Build.flattening(self, height: F64, level: F64, stance: Stance) -> F64 {
+  ceiling = stance.ceiling else return 1
+  headroom = max(57 + 58 * @scale, 12 + 120 * @scale)
+  jump = if stance.jolt is none { 0.0 } else { jump_height }
+  min((level - stance.slither - jump - headroom - ceiling) / height, 1)
 }
 
 // A line from (0, 0) that meanders as a river does, which gives round arches and round dips. They

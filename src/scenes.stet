@@ -144,7 +144,15 @@ fn sounding(build: Build, run: Run, along: F64) -> Pose {
     droop: -0.9 + 0.7 * along,
   }
 
-  stance = Stance { jolt: along, lift: 6, slither: 4, phase: 1.5 * along, tilt: 0.2 * along - 0.1 }
+  stance = Stance {
+    jolt: along,
+    lift: 6,
+    slither: 4,
+    phase: 1.5 * along,
+    tilt: 0.2 * along - 0.1,
+    ceiling: marks.below_growl(build.stretches),
+  }
+
   standing = build.stand(build.centered_x(), stance, expression)
   Pose { ..standing, sounding: run, swell: 1.1 - 0.1 * along, wag: -0.35 * along.powi(4) }
 }
@@ -167,7 +175,12 @@ table embarrassment(step: Step) -> Expression {
 
 fn mortified(build: Build, step: Step) -> Pose {
   sunk = fraction(step, columns - 1)
-  stance = Stance { lift: -20 * sunk, tilt: -0.08 * sunk }
+  stance = Stance {
+    lift: -20 * sunk,
+    tilt: -0.08 * sunk,
+    ceiling: marks.below_growl(build.stretches),
+  }
+
   standing = build.stand(build.centered_x(), stance, embarrassment(step))
   Pose { ..standing, swell: 1 - 0.1 * sunk, wag: 0.2 * sunk }
 }

@@ -126,6 +126,8 @@ test "no part of the creature is cut off by the edge of its frame" {
     ("eeeeeeee", 8),
     ("GWFWBWU", 2),
     ("WWWWWWWWWW?", 9),
+    // A bell hangs lowest, and this is the length at which the body ducks furthest.
+    ("JJJJJJ", 6),
     // These are the tallest trimmings, at the lengths that lift them highest and push them
     // furthest.
     ("FFFFFF", 8),
@@ -279,7 +281,11 @@ test "the body jumps where the letter is going off" {
   count = each(5, 9, 14)
   for at in 0..count {
     posed = pose_in(:sounding(Run { first: at, end: at + 1 }), count)
-    still = posed.build.stand(posed.build.centered_x(), Stance { lift: 6 }, Expression {})
+
+    // This one ducks and slithers in the same way, but its jolt is far beyond its tail.
+    phase = 1.5 * pose.middle_of(Run { first: at, end: at + 1 }, count)
+    stance = Stance { jolt: 10.0, lift: 6, slither: 4, phase, ceiling: posed.ceiling }
+    still = posed.build.stand(posed.build.centered_x(), stance, Expression {})
     rises =
       List.filled_by(count, other => still.stretch(other).origin.y - posed.stretch(other).origin.y)
     expect rises[at] > 14
@@ -461,4 +467,14 @@ test "whatever is typed, nothing touches the handwriting" (count: Length, seed: 
   growler = creature.grow(spelling.read(mash(count, edit rng)), seed)
   frames = written_frames(count)
   check_writing_is_clear_in(frames[rng.below(frames.size)], growler, seed)
+}
+
+test "the rings show beside a capital that ducks under the handwriting" {
+  set_time_limit(120s)
+  (symbol, count) = (each("WOARMTU".char_list()), each(1, 7, 12))
+  growler = creature.grow(spelling.read("{symbol}".repeat(count)), 1)
+  for at in 0..count {
+    scene = picture(growler, :sounding(Run { first: at, end: at + 1 }), 1)
+    expect painted(scene, pens.orange).size > 100
+  }
 }

@@ -14,9 +14,12 @@ pub fn Sketch.new(width: Size, height: Size, seed: u64) -> Sketch {
   Sketch { canvas: Canvas.new(width, height), seed }
 }
 
-// Whether a shape with these corners stays on the paper, with its wobble and its stray coloring.
+// How far a part's wobble and its stray coloring can get from its outline.
+pub const ink_margin = 12.0
+
+// Whether a shape with these corners stays on the paper.
 pub fn Sketch.has_room_for(self, corners: [Point]) -> Bool {
-  margin = point(12, 12)
+  margin = point(ink_margin, ink_margin)
   size = point(F64(@canvas.width), F64(@canvas.height))
   room = geometry.Bounds { low: margin, high: size - margin }
   corners.all(corner => room.has(corner))

@@ -7,12 +7,38 @@ import ./canvas { Color }
 import ./creature { Part }
 import ./geometry { Place, Point, fraction }
 import ./pens { Pen }
-import ./sketch { Sketch, jitter }
+import ./sketch { Sketch, ink_margin, jitter }
+import ./spelling { Feature }
+
+// How far a part reaches above its root. It's 0 for those that the pose always leaves room for.
+table height_of(feature: Feature) -> F64 {
+  :wing                                     => 78
+  :hump                                     => 69
+  :feather                                  => 66
+  :flag                                     => 64
+  :antenna                                  => 61
+  :bubbles or :leaf or :antler              => 57
+  :plate or :quills                         => 50
+  :cowlick or :fin or :pompom or :toadstool => 46
+  :hair                                     => 39
+  :horn or :spikes                          => 32
+  else                                      => 0
+}
+
+// Squashes a part toward its root, if that's needed to keep its ink below the ceiling.
+fn ducked(root: Place, feature: Feature, ceiling: F64?) -> Place {
+  y = ceiling else return root
+
+  // A part's top is up to 20 to either side of its root, so it's higher when the part leans.
+  room = root.origin.y - 20 * root.across.y.abs() - ink_margin - y
+  rise = height_of(feature) * root.down.y
+  if rise > room { root.stretched(1, room / rise) } else { root }
+}
 
 // The outlines that are one piece with the trunk.
-pub fn bulges(part: Part, place: Place) -> List<List<Point>> {
+pub fn bulges(part: Part, place: Place, ceiling: F64?) -> List<List<Point>> {
   match part.feature {
-    :hump => [place.oval(0, -26, 25, 40)]
+    :hump => [ducked(place, :hump, ceiling).oval(0, -26, 25, 40)]
     :sag => [place.oval(0, 22, 27, 34)]
     else => []
   }
@@ -42,12 +68,19 @@ fn root_on_back(part: Part, place: Place) -> Place {
 const tall_corners: List<(F64, F64)> = [(-20, -20), (-20, -64), (26, -64), (26, -20)]
 
 // The things that sprout from behind the trunk, which then hides their roots.
-pub fn draw_behind(edit sketch: Sketch, part: Part, place: Place, pen: Pen) {
+pub fn draw_behind(edit sketch: Sketch, part: Part, place: Place, ceiling: F64?, pen: Pen) {
   // The tallest things swell less than their stretch does, where they'd poke out of the frame.
+  // Under a ceiling they may lose more height, so there they keep their width.
   root = root_on_back(part, place)
   is_tall = part.feature is :bubbles | :feather | :antenna | :leaf | :antler
   is_cramped = is_tall and part.is_swollen and not sketch.has_room_for(root.path(tall_corners))
-  back = if is_cramped { root.scaled(0.76) } else { root }
+  inside = if is_cramped {
+    root.stretched(if ceiling is none { 0.76 } else { 1.0 }, 0.76)
+  } else {
+    root
+  }
+
+  back = ducked(inside, part.feature, ceiling)
   match part.feature {
     :bubbles => for (x, y, radius) in [(12.0, -50.0, 7.0), (-8, -33, 10), (4, -8, 15)] {
       sketch.shape(back.circle(x, y, radius), pens.blue, pen)
@@ -145,7 +178,7 @@ fn fluff(place: Place, radius_x: F64, radius_y: F64, lobes: Int) -> List<Point> 
 }
 
 // The things that lie on the trunk, or wrap around it.
-pub fn draw_over(edit sketch: Sketch, part: Part, place: Place, pen: Pen) {
+pub fn draw_over(edit sketch: Sketch, part: Part, place: Place, ceiling: F64?, pen: Pen) {
   side = place.turned(0.1 * jitter(part.quirk, 1))
   match part.feature {
     :ruffle =>
@@ -165,7 +198,7 @@ pub fn draw_over(edit sketch: Sketch, part: Part, place: Place, pen: Pen) {
       chevron = side.path([(-17, y), (0, y + 20), (17, y)])
       sketch.line(chevron, Pen { color: pens.red, width: pen.width * 1.7 })
     }
-    :wing => draw_wing(edit sketch, side.moved(-12, -6), pen)
+    :wing => draw_wing(edit sketch, ducked(side.moved(-12, -6), :wing, ceiling), pen)
     :plaster => for angle in [-0.8, 0.8] {
       strip = side.turned(angle).path([(-26, -7), (26, -7), (26, 7), (-26, 7)])
       sketch.shape(strip, pens.tan, pen.scaled(0.8))
