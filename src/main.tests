@@ -391,6 +391,29 @@ test "a wing, an antler or the rings aren't among the letters on the saved sheet
   })
 }
 
+test "a body of 60 o's is still yellow where it eats and where it sleeps" with scenarios {
+  set_time_limit(120s)
+  with_tool(() => {
+    expect run_command("o".repeat(60) + " --seed 2 --out coat.ppm") == CommandResult {}
+    saved = read_file_bytes("coat.ppm") else panic("the sheet was saved")
+    pixels = saved.cut_bytes("\n255\n").1 else panic("a sheet has a header")
+
+    // Each of these boxes is all body, or body and bare paper, in frames 51 and 54.
+    for (left, top, right, bottom) in [(1520, 3420, 1690, 3500), (3290, 3362, 3400, 3386)] {
+      var body = 0, dark = 0, yellow = 0
+      for y in top..bottom {
+        for pixel in pixels[(y * 3600 + left) * 3..(y * 3600 + right) * 3].chunks(3) {
+          if Color { red: pixel[0], green: pixel[1], blue: pixel[2] } != canvas.paper { body += 1 }
+          if pixel.all(shade => shade < 140) { dark += 1 }
+          if pixel[0] > 220 and pixel[1] > 170 and pixel[2] < 160 { yellow += 1 }
+        }
+      }
+
+      expect 2 * dark < body and 4 * yellow > body
+    }
+  })
+}
+
 const ten_letter_cues = """
   19 0 1200 4500 160 growl 1-1
   20 600 1200 4660 160 growl 2-2
