@@ -325,3 +325,22 @@ fn check_stand_out(symbols: Str, plain: Str, at: Size, posed: Pose) {
     expect (symbol, F64(showing) > 300 * scale * scale) == (symbol, true)
   }
 }
+
+test "however crowded they are, each belly has an outline of its own, with coat before the next" {
+  (symbol, count) = (each("o", "O"), each(21, 40, 60))
+  posed = scenes.pose_in(:comforted(each(2, 5)), count)
+  growler = creature.grow(spelling.read(symbol.repeat(count)), 2)
+  var page = Sketch.new(600, 400, 1)
+  draw_from_neck(edit page, growler, posed)
+
+  // This goes through the rim of each belly in turn, and counts where yellow gives way to plum.
+  rims = lay_out(growler, posed).map(stretch => stretch.place.point(40, 0))
+  var outlines = 0, is_on_coat = false
+  for spot in geometry.subdivide(rims, 0.25) {
+    red = page.canvas.color_at(geometry.whole(spot.x + 0.5), geometry.whole(spot.y + 0.5)).red
+    if red > 220 { is_on_coat = true }
+    if red < 180 and replace(edit is_on_coat, false) { outlines += 1 }
+  }
+
+  expect count - 2 <= outlines <= count + 1
+}

@@ -478,3 +478,63 @@ test "the rings show beside a capital that ducks under the handwriting" {
     expect painted(scene, pens.orange).size > 100
   }
 }
+
+// The colors of the pixels that are inside a body of bellies, and that nothing else covers.
+fn belly_colors(growler: Creature, frame: Frame, wobble: u64) -> List<Color> {
+  posed = pose_in(frame, growler.parts.size)
+  var alone = Sketch.new(width, height, wobble)
+  body.draw_from_neck(edit alone, growler, posed)
+  scene = picture(growler, frame, wobble)
+  size = posed.build.scale * if growler.parts[0].is_swollen { 1.19 } else { 1.0 }
+  bellies =
+    List.filled_by(posed.build.stretches, at => posed.stretch(at).scaled(size).oval(0, 0, 40, 46))
+  var colors = List<Color>()
+  for y in 0..height {
+    for span in geometry.spans(bellies, F64(y)) {
+      for x in whole(span.from) + 1..=whole(span.to) {
+        color = scene.color_at(x, y)
+        if color == alone.canvas.color_at(x, y) { colors.push(color) }
+      }
+    }
+  }
+
+  colors
+}
+
+// Checks that fewer than half of the body's pixels are dark, and that a fifth have the coat's
+// color, from one stroke or two.
+fn check_coat_shows_in(frame: Frame, typed: Str, seed: u64) {
+  growler = creature.grow(spelling.read(typed), seed)
+  colors = belly_colors(growler, frame, seed)
+  dark = colors.count(color => color.red < 140 and color.green < 140 and color.blue < 140)
+  expect (frame, 2 * dark < colors.size) == (frame, true)
+
+  coat = face.coat_color(growler.looks.coat)
+  showing = colors.count(color => {
+    [(color.red, coat.red), (color.green, coat.green), (color.blue, coat.blue)].all(
+      ((shade, ink)) => Int(ink) * Int(ink) / 255 - 25 <= Int(shade) <= Int(ink) + 10
+    )
+  })
+
+  expect (frame, 5 * showing > colors.size) == (frame, true)
+}
+
+test "a body of o's or O's keeps its coat in every frame" {
+  set_time_limit(120s)
+  (symbol, count, seed) =
+    each(("o", 14, 1), ("o", 20, 3), ("o", 28, 4), ("o", 60, 2), ("O", 200, 5))
+  for frame in storyboard.frames(count) {
+    check_coat_shows_in(frame, symbol.repeat(count), u64(seed))
+  }
+}
+
+test "at any length, bellies keep their coat where the body bunches up" (
+  count: Length,
+  seed: u64,
+  is_capital: Bool,
+) {
+  set_time_limit(120s)
+  for frame in [Frame.peeking(Int(seed % 6)), :comforted(2), :comforted(5)] {
+    check_coat_shows_in(frame, (if is_capital { "O" } else { "o" }).repeat(count), seed)
+  }
+}
