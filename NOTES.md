@@ -1,7 +1,11 @@
 # Notes
 
 ## Open questions
-None.
+- May the bellies of a creature of up to 20 letters have finer outlines under the sweater? They're to
+  stay as they are, so they have. But with 19 o's and about one seed in 170, just over half of the
+  sliver of body that shows in frame 1 is dark.
+- Should the rings be drawn in front of a crowded body? They're behind it, as they always were. Past
+  28 letters, its own parts can hide them in a frame, as 32 O's do in frame 27.
 
 ## Rules that must always hold
 1. The same spelling and seed always give me the same sheet.
@@ -29,6 +33,9 @@ None.
 - Every script's question mark counts as a ?, and so do ¿, ❓, ⁉ and ‽.
 - Frames stay 600 by 400, however long the spelling. So past 60 letters two r's may share a ruffle,
   and on a crowded body one part may cover another.
+- On a body of o's or O's, the coat's color shows in every frame, and fewer than half of the pixels
+  have red, green and blue all under 140. Each belly has its own outline. Past 20 letters, that's
+  drawn with a finer nib in any frame where the bellies are close together.
 - Adding or removing a letter may resize the whole body. Swapping one for another never does.
 - Besides its part, a letter owns its handwritten copy above the growl. A question mark, wherever
   it's typed, also owns the tail's curl, and each further one winds it tighter, by less each

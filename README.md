@@ -120,6 +120,9 @@ told the right letters to show going off. All that is only tested, mostly on pix
   ears and eyes. The face shows, and the creature fits its frame, for chosen and random spellings.
 - Every capital's part is larger than its small letter's, on a standing creature of 1, 7 or 16
   letters. On one of 3, 8 or 12, a part that stands out from the body still shows among bellies.
+- A body of o's or O's is less than half dark, and shows its coat. That's tried on chosen lengths in
+  every frame, and on random ones where it bunches up, except for 18 to 20 letters under the
+  sweater. On 21, 40 and 60 bellies, the outlines can be counted where it eats and sleeps.
 - The bulge, the jump, the rings and the red letters follow the sound from head to tail.
 - Handwritten letters have 2 bare pixels between them and stay clear of the frame's edges, red or
   violet. An m is wider than an n, a w than a v, and a W than a V. Fitting a letter to its space
@@ -143,10 +146,11 @@ measuring samples for chosen and random seeds:
 
 Writing the timeline out as lines, with each frame's left and top, is only tested.
 
-Splitting the text into letters and telling which are capitals or question marks are only tested
-too. So is the command: its refusals and messages, a full disk, a kill or a power loss while it
-saves, and the longest spelling that Linux can pass. A few chosen seeds test that a later version
-grows the same creatures, and one that it makes the same sound.
+That no letter is a format or control character is checked as each letter is made, and tested on
+every character. Splitting the text into letters and telling which are capitals or question marks
+are only tested. So is the command: its refusals and messages, a full disk, a kill or a power loss
+while it saves, and the longest spelling that Linux can pass. A few chosen seeds test that a later
+version grows the same creatures, and one that it makes the same sound.
 
 Indexes, arithmetic, each frame's size, that a pose has the right number of stretches for its
 creature, and that no sample reaches full scale are checked at run time. A failed check would stop

@@ -49,7 +49,7 @@ pub fn draw_from_neck(edit sketch: Sketch, creature: Creature, pose: Pose) {
     if is_under_belly(stretch, at) { draw_over(edit sketch, stretch, fine_pen) }
   }
 
-  draw_bellies(edit sketch, stretches, coat, pen)
+  draw_bellies(edit sketch, stretches, coat, belly_pen(pose, pen))
 
   for at, stretch in reverse stretches {
     if not is_under_belly(stretch, at) { draw_over(edit sketch, stretch, fine_pen) }
@@ -69,6 +69,14 @@ fn draw_over(edit sketch: Sketch, stretch: Stretch, pen: Pen) {
   for part in stretch.parts {
     trimmings.draw_over(edit sketch, part, stretch.place, stretch.ceiling, pen)
   }
+}
+
+// Past 20 letters, an outline takes at most a quarter of the way from one belly to the next. With
+// the usual pen, they'd run together where the body bunches up, and hide its coat.
+fn belly_pen(pose: Pose, usual: Pen) -> Pen {
+  if pose.build.stretches <= 20 { return usual }
+  spacing = (pose.distance_at(1) - pose.distance_at(0)) / F64(pose.build.stretches)
+  Pen { ..usual, width: min(usual.width, spacing / 4) }
 }
 
 // A belly is wider than its stretch, so it has to go around its neighbors' low parts.

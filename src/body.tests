@@ -344,3 +344,10 @@ test "however crowded they are, each belly has an outline of its own, with coat 
 
   expect count - 2 <= outlines <= count + 1
 }
+
+test "up to 20 letters, bellies keep their thick outlines where the body bunches up" {
+  picture = headless("o".repeat(20), scenes.pose_in(:comforted(2), 20))
+
+  // This sum is from before any belly had a finer outline.
+  expect picture.pixels.sum(shade => Int(shade)) == 171_087_602
+}
