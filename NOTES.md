@@ -72,8 +72,8 @@
   - `--sound` for more than 1000 letters
   - an `--out` name that ends in .wav without `--sound`, or in .ppm with any of those three options,
     in capitals or not
-  - an `--out` name that ends in .svg, .png, .jpg, .jpeg, .gif, .webp, .bmp, .pdf, .mp3, .ogg, .flac,
-    .m4a or .mp4, in capitals or not. The message gives the ending to use: .ppm for the sheet, .wav
-    for the sound, and .txt for the cues or the parts
+  - an `--out` name that ends in .svg, .png, .jpg, .jpeg, .gif, .webp, .bmp, .pdf, .mp3, .ogg,
+    .flac, .m4a or .mp4, in capitals or not. The message gives the ending to use: .ppm for the
+    sheet, .wav for the sound, and .txt for the cues or the parts
 - `--out` replaces its file, all or nothing. If the output can't be written, the exit code is 1.
   A closed pipe ends the program quietly, with 141.

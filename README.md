@@ -129,9 +129,9 @@ told the right letters to show going off. All that is only tested, mostly on pix
   leaves it four fifths of its height, and it's taller in red. That's tried on chosen and random
   spellings.
 - The creature and its rings stay 2 bare pixels below the handwriting. That's tried on every kind of
-  part, small and swollen, and on chosen and random spellings of 1 to 150 letters. On creatures of
-  up to 12 letters the rings still show there. On ones of 1, 7, 12 or 19, a part that stands out
-  from the body still does, and a capital's has more ink than its small letter's.
+  part, small and swollen, and on chosen and random spellings of 1 to 150 letters. The rings still
+  show on creatures of 1, 7 or 12 capitals. On ones of 1, 7, 12 or 19 letters, a part that stands
+  out from the body still shows as it ducks, and a capital's has more ink than its small letter's.
 - A changed letter changes only the pixels near its part and its handwritten copy, and for a
   question mark the tail. That's tried on chosen and random spellings of 1 to 150 letters.
 - Crossing strokes are darker, and the coloring misses its edges.
