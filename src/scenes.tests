@@ -535,8 +535,8 @@ test "at any length, bellies keep their coat where the body bunches up" (
 ) {
   set_time_limit(120s)
   for frame in [Frame.peeking(Int(seed % 6)), :comforted(2), :comforted(5)] {
-    // These bellies have to stay as they are, and the sliver that shows under the sweater can be
-    // too dark. NOTES.md asks the owner about that.
+    // Up to 20 letters, bellies keep their thick outlines, so the sliver that shows under the
+    // sweater can be just over half dark. NOTES.md gives that as a limit.
     if 18 <= count <= 20 and frame is :peeking(_) { continue }
     check_coat_shows_in(frame, (if is_capital { "O" } else { "o" }).repeat(count), seed)
   }
