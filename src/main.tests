@@ -18,6 +18,77 @@ test "it says what each letter becomes" with scenarios {
   })
 }
 
+test "it has a part for every key" with scenarios {
+  with_tool(() => {
+    expect run_command("'abcdefghijklmnopqrstuvwxyz?! -.,7' --parts")
+      == CommandResult { stdout: every_part }
+  })
+}
+
+const every_part = """
+  a  an arched hump
+  b  bubbles
+  c  a cowlick
+  d  a dorsal fin
+  e  freckles
+  f  a feather
+  g  a gullet pouch
+  h  a tuft of hair
+  i  an antenna
+  j  a jingle bell
+  k  a kite-shaped plate
+  l  a leaf
+  m  mounds of wool
+  n  a nub of horn
+  o  a round stretch of belly
+  p  a pom-pom
+  q  quills
+  r  a ruffle
+  s  stripes
+  t  a toadstool
+  u  a sagging underside
+  v  chevrons
+  w  a wing
+  x  a cross of sticking plaster
+  y  an antler
+  z  zigzag spikes
+  ?  a swirl, and a curl in the tail
+  !  a flag
+  {' '}  a pinched waist
+  -  a pinched waist
+  .  a button
+  ,  a button
+  7  a sewn-on patch
+
+  """
+
+test "a letter is listed without its accent or its style" with scenarios {
+  with_tool(() => {
+    expect run_command("'¿Öø™Ж？ｒⅢ' --parts").stdout.lines() == [
+      "?  a swirl, and a curl in the tail",
+      "O  a round stretch of belly, swollen",
+      "ø  a sewn-on patch",
+      "™  a sewn-on patch",
+      "Ж  a sewn-on patch, swollen",
+      "?  a swirl, and a curl in the tail",
+      "r  a ruffle",
+      "I  an antenna, swollen",
+    ]
+  })
+}
+
+test "after --, a spelling may start with a dash" with scenarios {
+  with_tool(() => {
+    expect run_command("--parts -- -grr") == CommandResult {
+      stdout: "-  a pinched waist\ng  a gullet pouch\nr  a ruffle\nr  a ruffle\n",
+    }
+  })
+}
+
+test "a seed past 64 bits is refused" with scenarios {
+  with_tool(() => expect_refusal("grrrp --seed 18446744073709551616 --parts", "out", "seed"))
+}
+
 test "an empty spelling is refused" with scenarios {
   with_tool(() => {
     refused = run_command("''")
@@ -92,6 +163,22 @@ const opening_cues = """
   16 1800 800 3600 300 hold
   17 2400 800 3900 300 hold
   18 3000 800 4200 300 hold
+
+  """
+
+const one_letter_cues = """
+  19 0 1200 4500 160 growl 1-1
+  20 600 1200 4660 300 mortified
+  21 1200 1200 4960 300 mortified
+  22 1800 1200 5260 300 mortified
+  23 2400 1200 5560 300 mortified
+  24 3000 1200 5860 300 mortified
+  25 0 1600 6160 500 comfort
+  26 600 1600 6660 500 comfort
+  27 1200 1600 7160 500 comfort
+  28 1800 1600 7660 500 comfort
+  29 2400 1600 8160 500 comfort
+  30 3000 1600 8660 500 comfort
 
   """
 
@@ -175,6 +262,7 @@ const long_cues = """
 
 test "it lists where each frame is and when it's up" with scenarios {
   with_tool(() => {
+    expect run_command("a --cues") == CommandResult { stdout: opening_cues + one_letter_cues }
     expect run_command("grrrp --cues") == CommandResult { stdout: opening_cues + grrrp_cues }
     expect run_command("'grö p❓' --cues --seed 9")
       == CommandResult { stdout: opening_cues + six_letter_cues }
@@ -320,6 +408,26 @@ test "whatever is made, a name for a format that it never writes is refused, wit
         expect_refusal("o {option}", out, ending)
       }
     }
+  })
+}
+
+test "a false name is refused first, then a terminal, and then too many letters" with scenarios {
+  (options, reason) = each(
+    ("-o /dev/pts/0.wav", "--out names a .wav file, so add --sound"),
+    ("--cues -o growl.wav", "--out names a .wav file, which needs --sound in place of --cues"),
+    (
+      "--sound -o /dev/pts/0.ppm",
+      "--out names a .ppm file, so leave out --sound, or choose another name",
+    ),
+    ("--sound -o long.mp3", "--out names another kind of file, so end it in .wav for the sound"),
+    ("-o /dev/pts/0", "a terminal can't show the sheet, so add --out FILE.ppm"),
+    ("--sound -o /dev/pts/0", "a terminal can't play the sound, so use --out FILE.wav"),
+    ("--sound -o long.wav", "--sound takes up to 1000 letters, and this has 1001"),
+  )
+
+  with_tool(() => {
+    expect run_command("r".repeat(1001) + " {options}")
+      == CommandResult { exit_code: 2, stderr: "growl: {reason}\n" }
   })
 }
 
