@@ -6,6 +6,8 @@ import server/scenarios {
 import ./canvas { Color }
 import ./helpers { is_coat_of }
 import ./pens
+import ./sheet
+import ./soundtrack
 
 fn with_tool(scene: fn()) { scenarios.run(main, autostart: false, scene) }
 
