@@ -1,7 +1,7 @@
-// Handwriting.
-import ./geometry { Bounds, Place, Point, point }
+// The shapes of handwritten letters, for the growl, the sign and the snores.
+import ./geometry { Place, Point }
 import ./pens { Pen }
-import ./sketch { Sketch, ink_reach }
+import ./sketch { Sketch }
 
 // A glyph is strokes with spaces between them. A stroke is pairs of digits, x and then y, and it's
 // a smooth curve if it starts with ~. Capitals start at y = 0, small letters at 3, and both stand
@@ -79,7 +79,7 @@ table strokes(symbol: Char) -> Str {
 }
 
 // The glyph's width, and its lines at a place whose origin is the left end of its baseline.
-fn glyph(symbol: Char, place: Place) -> (F64, List<List<Point>>) {
+pub fn glyph(symbol: Char, place: Place) -> (F64, List<List<Point>>) {
   var width = 0.0, lines = List<List<Point>>()
   for stroke in strokes(symbol).words() {
     digits = stroke.trim_prefix("~").bytes
@@ -101,39 +101,4 @@ pub fn write(edit sketch: Sketch, text: Str, place: Place, pen: Pen) {
     for line in lines { sketch.line(line, pen) }
     x += width + gap
   }
-}
-
-// The columns of pixels that one letter may ink, from `left` to `right` inclusive.
-pub data Room { left: Int, right: Int }
-
-pub fn Room.middle(self) -> F64 { F64(@left + @right) / 2 }
-
-// A letter that has a wide twin may not fill its room, or in a tight one they'd be equally wide.
-table share_of_room(symbol: Char) -> F64 {
-  'n' or 'v' or 'N' or 'V' => 0.78
-  else                     => 1
-}
-
-// Whether it owes most of its height to the pen and the wobble.
-pub fn is_flat(symbol: Char) -> Bool { symbol is '.' | ',' | '-' }
-
-// Writes one letter on the place's baseline, in the middle of its room. It's narrowed if it's too
-// wide for that, and lowered if it would reach the top of the paper.
-pub fn write_within(edit sketch: Sketch, symbol: Char, place: Place, pen: Pen, room: Room) {
-  (_, lines) = glyph(symbol, place.moved(-glyph(symbol, place).0 / 2, 0))
-  if lines.is_empty() { return }
-
-  // It's fitted after it has wobbled, so no room has to be set aside for that.
-  wobbly = lines.map(line => sketch.wobbled(line))
-  drawn = geometry.bounds(wobbly)
-  meant = if is_flat(symbol) { drawn } else { geometry.bounds(lines) }
-  widest = (F64(room.right - room.left + 2) - 2 * ink_reach(pen)) * share_of_room(symbol)
-  half = min(meant.high.x - meant.low.x, widest) / 2
-  drop = max(1 + ink_reach(pen) - meant.low.y, 0)
-  fitted = Bounds {
-    low: point(room.middle() - half, meant.low.y + drop),
-    high: point(room.middle() + half, meant.high.y + drop),
-  }
-
-  for line in wobbly { sketch.ink(line.map(spot => drawn.carry(spot, fitted)), pen) }
 }

@@ -4,6 +4,7 @@ import ./body
 import ./creature { Creature }
 import ./face { Expression }
 import ./geometry { Place, fraction, point }
+import ./handwriting
 import ./kindness
 import ./marks
 import ./pose { Build, Pose, Stance, floor_y }
@@ -34,7 +35,7 @@ pub fn draw(edit sketch: Sketch, creature: Creature, frame: Frame) {
   claim before face.draw(_, _, looks, _) { looks == creature.looks }
 
   // What it writes is this creature's own spelling.
-  claim before marks.draw_growl(_, parts, _, _) { parts == creature.parts }
+  claim before handwriting.draw(_, parts, _) { parts == creature.parts }
 
   posed = pose_in(frame, creature.parts.size)
   props.draw_floor(edit sketch)
@@ -150,7 +151,7 @@ fn sounding(build: Build, run: Run, along: F64) -> Pose {
     slither: 4,
     phase: 1.5 * along,
     tilt: 0.2 * along - 0.1,
-    ceiling: marks.below_growl(build.stretches),
+    ceiling: handwriting.bottom(build.stretches),
   }
 
   standing = build.stand(build.centered_x(), stance, expression)
@@ -161,7 +162,7 @@ fn draw_sounding(edit sketch: Sketch, creature: Creature, posed: Pose, run: Run)
   source = posed.spine.place(posed.distance_at(pose.middle_of(run, creature.parts.size)))
   marks.draw_ripples(edit sketch, source, posed.build.scale)
   body.draw(edit sketch, creature, posed)
-  marks.draw_growl(edit sketch, creature.parts, run, posed)
+  handwriting.draw(edit sketch, creature.parts, posed)
 }
 
 table embarrassment(step: Step) -> Expression {
@@ -178,7 +179,7 @@ fn mortified(build: Build, step: Step) -> Pose {
   stance = Stance {
     lift: -20 * sunk,
     tilt: -0.08 * sunk,
-    ceiling: marks.below_growl(build.stretches),
+    ceiling: handwriting.bottom(build.stretches),
   }
 
   standing = build.stand(build.centered_x(), stance, embarrassment(step))
@@ -188,8 +189,7 @@ fn mortified(build: Build, step: Step) -> Pose {
 // The whole growl hangs in the air.
 fn draw_mortified(edit sketch: Sketch, creature: Creature, posed: Pose, step: Step) {
   body.draw(edit sketch, creature, posed)
-  count = creature.parts.size
-  marks.draw_growl(edit sketch, creature.parts, Run { first: count, end: count }, posed)
+  handwriting.draw(edit sketch, creature.parts, posed)
   if step >= 3 { marks.draw_sweat(edit sketch, posed.head, 1) }
 }
 

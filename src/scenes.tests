@@ -432,9 +432,9 @@ fn written_frames(letter_count: Size) -> List<Frame> {
 // it would be with only the handwriting in the picture.
 fn check_writing_is_clear_in(frame: Frame, growler: Creature, wobble: u64) {
   count = growler.parts.size
-  loud = if frame is :sounding(run) { run } else { Run { first: count, end: count } }
+  sounding: Run? = if frame is :sounding(run) { run } else { none }
   var alone = Sketch.new(width, 120, wobble)
-  marks.draw_growl(edit alone, growler.parts, loud, pose_in(frame, count))
+  handwriting.draw(edit alone, growler.parts, Pose { ..pose_in(frame, count), sounding })
   lowest = inked(alone.canvas).last() else return  // Spaces leave no ink.
   band = (whole(lowest.y) + 3) * width * 3
   is_clear = picture(growler, frame, wobble).pixels[..band] == alone.canvas.pixels[..band]

@@ -1,7 +1,8 @@
 import random
 import ./canvas { Canvas, paper }
-import ./geometry { Bounds, point }
+import ./geometry { Point }
 import ./helpers
+import ./runs { Run }
 import ./scenes
 import ./spelling
 
@@ -10,9 +11,9 @@ const symbols = "abcdefghijklmnopqrstuvwxyzABCDEFGHIJKLMNOPQRSTUVWXYZ0123456789?
 // The top of a frame, with nothing on it.
 fn strip(wobble: u64) -> Sketch { Sketch.new(600, 120, wobble) }
 
-fn written(parts: [Part], loud: Run, wobble: u64) -> Canvas {
+fn written(parts: [Part], loud: Run?, wobble: u64) -> Canvas {
   var sketch = strip(wobble)
-  draw_growl(edit sketch, parts, loud, scenes.pose_in(:mortified(0), parts.size))
+  draw(edit sketch, parts, Pose { ..scenes.pose_in(:mortified(0), parts.size), sounding: loud })
   sketch.canvas
 }
 
@@ -36,7 +37,7 @@ fn pixels_in(box: Bounds) -> Point { box.high - box.low + point(1, 1) }
 
 // The width and height of each letter, when all are red or all are violet.
 fn sizes(parts: [Part], is_red: Bool, wobble: u64) -> List<Point> {
-  loud = Run { first: if is_red { 0 } else { parts.size }, end: parts.size }
+  loud: Run? = if is_red { Run { first: 0, end: parts.size } } else { none }
   boxes = letter_boxes(written(parts, loud, wobble))
   expect boxes.size == parts.size
   boxes.map(pixels_in)
@@ -50,14 +51,14 @@ fn mash(count: Size, seed: u64) -> List<Part> {
   parts_of(List.filled_by(count, _ => "{keys[rng.below(keys.size)]}").join(""), seed)
 }
 
-fn check_apart_and_whole(parts: [Part], loud: Run, wobble: u64) {
+fn check_apart_and_whole(parts: [Part], loud: Run?, wobble: u64) {
   boxes = letter_boxes(written(parts, loud, wobble))
-  expect boxes.size == min(loud.end, 18)
+  expect boxes.size == min(loud?.end else parts.size, 18)
 
   // The ruling takes the frame's last columns.
   inside = Bounds { low: point(1, 1), high: point(596, 109) }
   expect boxes.all(box => inside.has(box.low) and inside.has(box.high))
-  expect boxes.all(box => box.high.y + 2 < below_growl(parts.size))
+  expect boxes.all(box => box.high.y + 2 < bottom(parts.size))
 }
 
 test "no letter touches its neighbors or the frame, in red or violet" {
@@ -86,8 +87,9 @@ test "a red comma stays in the handwriting's band" {
 type Length = Int where 1 <= it <= 600
 
 test "whatever is typed, its letters are apart and whole" (count: Length, seed: u64, frame: u8) {
-  growl = runs.split(count, 29) + [Run { first: count, end: count }]
-  check_apart_and_whole(mash(count, seed), growl[Int(frame) % growl.size], seed)
+  // One past the growl's last run, nothing is going off.
+  growl = runs.split(count, 29)
+  check_apart_and_whole(mash(count, seed), growl.get(Int(frame) % (growl.size + 1)), seed)
 }
 
 type Slots = Int where 1 <= it <= 18
