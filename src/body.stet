@@ -4,10 +4,11 @@ import splitmix
 import ./canvas { Color }
 import ./creature { Creature, Part }
 import ./face
+import ./fitting
 import ./geometry { Place, Point, fraction, heading, point }
 import ./marks
 import ./pens { Pen }
-import ./pose { Pose, floor_y, girth, max_stretches }
+import ./pose { Pose, capital_swelling, floor_y, girth, max_stretches, sounding_swelling }
 import ./runs
 import ./sketch { Sketch }
 import ./spelling { Feature }
@@ -15,9 +16,14 @@ import ./trimmings
 
 // One stretch of body where it lies, at its own size. If several letters share it, it has one part
 // of each kind among them.
-data Stretch { parts: List<Part>, place: Place, is_bulging: Bool, ceiling: F64? }
+data Stretch { parts: List<Part>, place: Place, is_swollen: Bool, is_bulging: Bool }
 
 fn Stretch.has(self, feature: Feature) -> Bool { @parts.any(part => part.feature == feature) }
+
+// The root to draw one of its parts from, so that it fits.
+fn Stretch.fitted_root(self, part: Part, pose: Pose, frame: Sketch) -> Place {
+  fitting.fit(trimmings.root_of(part, @place), part, @is_swollen, pose, frame)
+}
 
 pub fn draw(edit sketch: Sketch, creature: Creature, pose: Pose) {
   draw_from_neck(edit sketch, creature, pose)
@@ -36,8 +42,9 @@ pub fn draw_from_neck(edit sketch: Sketch, creature: Creature, pose: Pose) {
   var outlines: List<List<Point>> = [trunk(stretches, pose)]
   for stretch in stretches {
     for part in stretch.parts {
-      trimmings.draw_behind(edit sketch, part, stretch.place, stretch.ceiling, fine_pen)
-      outlines += trimmings.bulges(part, stretch.place, stretch.ceiling)
+      root = stretch.fitted_root(part, pose, sketch)
+      trimmings.draw_behind(edit sketch, part, root, fine_pen)
+      outlines += trimmings.bulges(part, root)
     }
 
     if stretch.is_bulging { outlines.push(stretch.place.oval(0, 0, 29, girth)) }
@@ -46,13 +53,13 @@ pub fn draw_from_neck(edit sketch: Sketch, creature: Creature, pose: Pose) {
   sketch.merged(outlines, coat, pen)
 
   for at, stretch in reverse stretches {
-    if is_under_belly(stretch, at) { draw_over(edit sketch, stretch, fine_pen) }
+    if is_under_belly(stretch, at) { draw_over(edit sketch, stretch, pose, fine_pen) }
   }
 
   draw_bellies(edit sketch, stretches, coat, belly_pen(pose, pen))
 
   for at, stretch in reverse stretches {
-    if not is_under_belly(stretch, at) { draw_over(edit sketch, stretch, fine_pen) }
+    if not is_under_belly(stretch, at) { draw_over(edit sketch, stretch, pose, fine_pen) }
   }
 
   // The tail always rises, even from the upside-down rump of a creature that's curled up.
@@ -65,9 +72,9 @@ pub fn draw_from_neck(edit sketch: Sketch, creature: Creature, pose: Pose) {
 // body. Otherwise a very long growl would be all bellies, or have none.
 fn is_under_belly(stretch: Stretch, at: Int) -> Bool { stretch.has(:belly) and at % 10 >= 3 }
 
-fn draw_over(edit sketch: Sketch, stretch: Stretch, pen: Pen) {
+fn draw_over(edit sketch: Sketch, stretch: Stretch, pose: Pose, pen: Pen) {
   for part in stretch.parts {
-    trimmings.draw_over(edit sketch, part, stretch.place, stretch.ceiling, pen)
+    trimmings.draw_over(edit sketch, part, stretch.fitted_root(part, pose, sketch), pen)
   }
 }
 
@@ -87,7 +94,9 @@ fn draw_bellies(edit sketch: Sketch, stretches: [Stretch], coat: Color, pen: Pen
     if stretch.has(:belly) {
       draw_belly(edit sketch, stretch.place, coat, pen)
     } else {
-      for part in stretch.parts { clearances += trimmings.clearance(part, stretch.place) }
+      for part in stretch.parts {
+        clearances += trimmings.clearance(part, trimmings.root_of(part, stretch.place))
+      }
     }
   }
 
@@ -127,15 +136,13 @@ fn lay_out(creature: Creature, pose: Pose) -> List<Stretch> {
     parts = creature.parts[run.first..run.end]
     is_swollen = parts.any(part => part.is_swollen)
     is_sounding = pose.sounding is some(loud) and loud.first <= run.first < loud.end
-    size = (if is_swollen { 1.42 } else { 1.0 }) * (if is_sounding { 1.35 } else { 1.0 })
+    size = (if is_swollen { capital_swelling } else { 1.0 })
+      * (if is_sounding { sounding_swelling } else { 1.0 })
 
     // It swells more upward than lengthways, so as not to hide its neighbors.
     place = pose.stretch(at).scaled(pose.build.scale).stretched(size.sqrt(), size * pose.swell)
     is_bulging = is_swollen or is_sounding
-
-    // A capital's part starts from a higher back, so a small letter's stops lower to stay smaller.
-    ceiling = pose.ceiling.map(y => if is_swollen { y } else { y + 28 * pose.build.scale })
-    stretches.push(Stretch { parts: one_of_each_kind(parts), place, is_bulging, ceiling })
+    stretches.push(Stretch { parts: one_of_each_kind(parts), place, is_swollen, is_bulging })
   }
 
   stretches

@@ -273,11 +273,10 @@ fn ink_of_part(symbol: Str, at: Size, posed: Pose) -> List<Point> {
   growler = creature.grow(spelling.read(lone(symbol, at, posed.build.stretches)), 1)
   stretch = lay_out(growler, posed)[at]
   var page = Sketch.new(600, 400, 1)
-  trimmings.draw_behind(edit page, stretch.parts[0], stretch.place, stretch.ceiling, pens.detail)
-  draw_over(edit page, stretch, pens.detail)
-  for bulge in trimmings.bulges(stretch.parts[0], stretch.place, stretch.ceiling) {
-    page.shape(bulge, pens.pink)
-  }
+  root = stretch.fitted_root(stretch.parts[0], posed, page)
+  trimmings.draw_behind(edit page, stretch.parts[0], root, pens.detail)
+  draw_over(edit page, stretch, posed, pens.detail)
+  for bulge in trimmings.bulges(stretch.parts[0], root) { page.shape(bulge, pens.pink) }
 
   if stretch.has(:belly) {
     draw_belly(edit page, stretch.place, pens.pink, pens.outline)

@@ -4,7 +4,7 @@ import ./geometry { Place, Point }
 import ./lettering
 import ./pens { Pen }
 import ./pose { Pose }
-import ./sketch { Sketch }
+import ./sketch { Sketch, ink_reach, max_wobble }
 
 const air: Pen = Pen { color: pens.blue, width: 4.5 }
 
@@ -32,16 +32,29 @@ pub fn draw_trembling(edit sketch: Sketch, posed: Pose) {
   }
 }
 
+const ring_pen: Pen = Pen { color: pens.orange, width: 6 }
+const ring_count = 3
+const ring_gap = 14.0
+
+// The first ring's radius grows with the body's scale.
+const least_radius = 22.0
+const radius_per_scale = 58.0
+
 // Rings of sound above and below the stretch that's going off.
 pub fn draw_ripples(edit sketch: Sketch, source: Place, scale: F64) {
-  pen = Pen { color: pens.orange, width: 6 }
-  for ring in 0..3 {
-    radius = 22 + 58 * scale + 14 * F64(ring)
-    sketch.line(source.arc(radius, radius, -pi / 2 - 0.45, -pi / 2 + 0.45), pen)
+  for ring in 0..ring_count {
+    radius = least_radius + radius_per_scale * scale + ring_gap * F64(ring)
+    sketch.line(source.arc(radius, radius, -pi / 2 - 0.45, -pi / 2 + 0.45), ring_pen)
     if ring < 2 {
-      sketch.line(source.arc(radius - 8, radius - 8, pi / 2 - 0.4, pi / 2 + 0.4), pen)
+      sketch.line(source.arc(radius - 8, radius - 8, pi / 2 - 0.4, pi / 2 + 0.4), ring_pen)
     }
   }
+}
+
+// How far above their source the rings' ink can get.
+pub fn ripples_reach(scale: F64) -> F64 {
+  spill = (ink_reach(ring_pen) + max_wobble).ceil()
+  least_radius + ring_gap * F64(ring_count - 1) + spill + radius_per_scale * scale
 }
 
 pub fn heart(place: Place) -> List<Point> {

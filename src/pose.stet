@@ -18,6 +18,13 @@ pub const neck_length = 68.0
 // Half the thickness of a plain stretch, at a scale of 1.
 pub const girth = 32.0
 
+// How much taller a stretch is for a capital, and again while it's going off.
+pub const capital_swelling = 1.42
+pub const sounding_swelling = 1.35
+
+// How much the held breath still blows up the whole body as the growl starts.
+pub const leftover_swell = 1.1
+
 const jump_height = 22.0
 
 pub data Build {
@@ -65,16 +72,19 @@ pub fn Spine.place(self, distance: F64) -> Place {
 
 pub type Legs = standing | tiptoeing(F64) | curled  // A stride's phase runs from 0 to 1.
 
+// All of a creature's ink has to stay below `y`, and its spine `headroom` below that.
+pub data Ceiling { y: F64, headroom: F64 }
+
 pub data Pose {
   build: Build,
   spine: Spine,
   head: Place,
   expression: Expression,
   legs: Legs = :standing,
-  swell: F64 = 1,         // how much a held breath has blown up the whole body
-  sounding: Run? = none,  // the letters that are going off
-  wag: F64 = 0,           // the tail's turn, in radians
-  ceiling: F64? = none,   // the y that all of its ink has to stay below
+  swell: F64 = 1,            // how much a held breath has blown up the whole body
+  sounding: Run? = none,     // the letters that are going off
+  wag: F64 = 0,              // the tail's turn, in radians
+  ceiling: Ceiling? = none,  // what it's ducking under
 }
 
 // How a creature carries itself when it's on its feet.
@@ -86,7 +96,7 @@ pub data Stance {
   tilt: F64 = 0,             // of the head
   slither: F64 = 0,          // the height of a small wave that runs along the body
   phase: F64 = 0,            // of that wave, from 0 to 1
-  ceiling: F64? = none,      // the y that it ducks under
+  ceiling: Ceiling? = none,  // what it ducks under
 }
 
 // The x of the head that puts a creature in the middle of its frame.
@@ -111,13 +121,11 @@ pub fn Build.stand(self, head_x: F64, stance: Stance, expression: Expression) ->
   Pose { build: self, spine: Spine.new(points), head, expression, ceiling: stance.ceiling }
 }
 
-// How much of their height the arches keep. Under a ceiling, they leave room above the spine for
-// the rings of sound, and for a capital's bulge with a part on top of it.
+// How much of their height the arches keep, so that the spine has its headroom under a ceiling.
 fn Build.flattening(self, height: F64, level: F64, stance: Stance) -> F64 {
   ceiling = stance.ceiling else return 1
-  headroom = max(57 + 58 * @scale, 12 + 120 * @scale)
   jump = if stance.jolt is none { 0.0 } else { jump_height }
-  min((level - stance.slither - jump - headroom - ceiling) / height, 1)
+  min((level - stance.slither - jump - ceiling.headroom - ceiling.y) / height, 1)
 }
 
 // A line from (0, 0) that meanders as a river does, which gives round arches and round dips. They

@@ -3,6 +3,7 @@ import math { tau }
 import ./body
 import ./creature { Creature }
 import ./face { Expression }
+import ./fitting
 import ./geometry { Place, fraction, point }
 import ./handwriting
 import ./kindness
@@ -151,11 +152,16 @@ fn sounding(build: Build, run: Run, along: F64) -> Pose {
     slither: 4,
     phase: 1.5 * along,
     tilt: 0.2 * along - 0.1,
-    ceiling: handwriting.bottom(build.stretches),
+    ceiling: fitting.under_handwriting(build),
   }
 
   standing = build.stand(build.centered_x(), stance, expression)
-  Pose { ..standing, sounding: run, swell: 1.1 - 0.1 * along, wag: -0.35 * along.powi(4) }
+  Pose {
+    ..standing,
+    sounding: run,
+    swell: pose.leftover_swell - 0.1 * along,
+    wag: -0.35 * along.powi(4),
+  }
 }
 
 fn draw_sounding(edit sketch: Sketch, creature: Creature, posed: Pose, run: Run) {
@@ -179,7 +185,7 @@ fn mortified(build: Build, step: Step) -> Pose {
   stance = Stance {
     lift: -20 * sunk,
     tilt: -0.08 * sunk,
-    ceiling: handwriting.bottom(build.stretches),
+    ceiling: fitting.under_handwriting(build),
   }
 
   standing = build.stand(build.centered_x(), stance, embarrassment(step))

@@ -14,6 +14,9 @@ pub fn Sketch.new(width: Size, height: Size, seed: u64) -> Sketch {
   Sketch { canvas: Canvas.new(width, height), seed }
 }
 
+// How far a line strays from where it's meant to be, across or down.
+pub const max_wobble = 2.0
+
 // How far a part's wobble and its stray coloring can get from its outline.
 pub const ink_margin = 12.0
 
@@ -38,7 +41,7 @@ fn Sketch.drift(self, spot: Point, size: F64, key: Int) -> F64 {
 
 pub fn Sketch.wobbled(self, line: [Point]) -> List<Point> {
   geometry.subdivide(line, 6)
-    .map(spot => spot + point(@drift(spot, 26, 1), @drift(spot, 26, 2)) * 2)
+    .map(spot => spot + point(@drift(spot, 26, 1), @drift(spot, 26, 2)) * max_wobble)
 }
 
 // The pressure runs from -1 to 1.

@@ -7,109 +7,73 @@ import ./canvas { Color }
 import ./creature { Part }
 import ./geometry { Place, Point, fraction }
 import ./pens { Pen }
-import ./sketch { Sketch, ink_margin, jitter }
-import ./spelling { Feature }
+import ./sketch { Sketch, jitter }
 
-// How far a part reaches above its root. It's 0 for those that the pose always leaves room for.
-table height_of(feature: Feature) -> F64 {
-  :wing                                     => 78
-  :hump                                     => 69
-  :feather                                  => 66
-  :flag                                     => 64
-  :antenna                                  => 61
-  :bubbles or :leaf or :antler              => 57
-  :plate or :quills                         => 50
-  :cowlick or :fin or :pompom or :toadstool => 46
-  :hair                                     => 39
-  :horn or :spikes                          => 32
-  else                                      => 0
-}
-
-// Squashes a part toward its root, if that's needed to keep its ink below the ceiling.
-fn ducked(root: Place, feature: Feature, ceiling: F64?) -> Place {
-  y = ceiling else return root
-
-  // A part's top is up to 20 to either side of its root, so it's higher when the part leans.
-  room = root.origin.y - 20 * root.across.y.abs() - ink_margin - y
-  rise = height_of(feature) * root.down.y
-  if rise > room { root.stretched(1, room / rise) } else { root }
+// Where a part grows from, on a stretch that lies at `place`. Its quirk makes it lean a little.
+pub fn root_of(part: Part, place: Place) -> Place {
+  lean = jitter(part.quirk, 1)
+  match part.feature {
+    :hump | :sag | :gullet | :bell | :belly | :waist => place
+    :ruffle | :freckles | :wool | :stripes | :chevrons | :plaster | :curl | :button =>
+      place.turned(0.1 * lean)
+    :wing => place.turned(0.1 * lean).moved(-12, -6)
+    :patch => place.turned(0.5 * lean)
+    else => place.moved(0, -30).turned(0.14 * lean)  // The rest stand on the back.
+  }
 }
 
 // The outlines that are one piece with the trunk.
-pub fn bulges(part: Part, place: Place, ceiling: F64?) -> List<List<Point>> {
+pub fn bulges(part: Part, root: Place) -> List<List<Point>> {
   match part.feature {
-    :hump => [ducked(place, :hump, ceiling).oval(0, -26, 25, 40)]
-    :sag => [place.oval(0, 22, 27, 34)]
+    :hump => [root.oval(0, -26, 25, 40)]
+    :sag => [root.oval(0, 22, 27, 34)]
     else => []
   }
 }
 
 // The space that a neighbor's belly has to leave around a part which is low enough to get lost
 // behind it. It's all outside the trunk.
-pub fn clearance(part: Part, place: Place) -> List<List<Point>> {
-  back = root_on_back(part, place)
+pub fn clearance(part: Part, root: Place) -> List<List<Point>> {
   match part.feature {
-    :sag => [place.moved(0, 22).arc(30, 37, 0.3, pi - 0.3)]
-    :gullet => [place.curve([(-24, 33), (-26, 47), (0, 64), (25, 47), (23, 33)])]
-    :bell => [place.curve([(-10, 33), (-14, 47), (-20, 61), (0, 68), (20, 61), (14, 47), (10, 33)])]
-    :horn => [back.curve([(-16, -3), (-12, -19), (3, -35), (13, -17), (16, -3)])]
+    :sag => [root.moved(0, 22).arc(30, 37, 0.3, pi - 0.3)]
+    :gullet => [root.curve([(-24, 33), (-26, 47), (0, 64), (25, 47), (23, 33)])]
+    :bell => [root.curve([(-10, 33), (-14, 47), (-20, 61), (0, 68), (20, 61), (14, 47), (10, 33)])]
+    :horn => [root.curve([(-16, -3), (-12, -19), (3, -35), (13, -17), (16, -3)])]
     :spikes => [
-      back.path([(-28, -3), (-20, -30), (-10, -9), (0, -38), (10, -9), (20, -30), (28, -3)]),
+      root.path([(-28, -3), (-20, -30), (-10, -9), (0, -38), (10, -9), (20, -30), (28, -3)]),
     ]
     else => []
   }
 }
 
-fn root_on_back(part: Part, place: Place) -> Place {
-  place.moved(0, -30).turned(0.14 * jitter(part.quirk, 1))
-}
-
-// A box around the top of any of the tallest things.
-const tall_corners: List<(F64, F64)> = [(-20, -20), (-20, -64), (26, -64), (26, -20)]
-
 // The things that sprout from behind the trunk, which then hides their roots.
-pub fn draw_behind(edit sketch: Sketch, part: Part, place: Place, ceiling: F64?, pen: Pen) {
-  // The tallest things swell less than their stretch does, where they'd poke out of the frame.
-  // Under a ceiling they may lose more height, so there they keep their width.
-  root = root_on_back(part, place)
-  is_tall = part.feature is :bubbles | :feather | :antenna | :leaf | :antler
-  is_cramped = is_tall and part.is_swollen and not sketch.has_room_for(root.path(tall_corners))
-  inside = if is_cramped {
-    root.stretched(if ceiling is none { 0.76 } else { 1.0 }, 0.76)
-  } else {
-    root
-  }
-
-  back = ducked(inside, part.feature, ceiling)
+pub fn draw_behind(edit sketch: Sketch, part: Part, root: Place, pen: Pen) {
   match part.feature {
     :bubbles => for (x, y, radius) in [(12.0, -50.0, 7.0), (-8, -33, 10), (4, -8, 15)] {
-      sketch.shape(back.circle(x, y, radius), pens.blue, pen)
+      sketch.shape(root.circle(x, y, radius), pens.blue, pen)
     }
     :cowlick => sketch.line(
-      back.curve([(8, 4), (-12, -14), (-10, -38), (10, -44), (18, -30), (6, -22), (2, -30)]),
+      root.curve([(8, 4), (-12, -14), (-10, -38), (10, -44), (18, -30), (6, -22), (2, -30)]),
       pen.scaled(1.35),
     )
     :fin => sketch.shape(
-      back.curve([(-26, 8), (-8, -28), (24, -46)]) + back.curve([(17, -20), (24, 8)]),
+      root.curve([(-26, 8), (-8, -28), (24, -46)]) + root.curve([(17, -20), (24, 8)]),
       pens.teal,
       pen,
     )
-    :feather => draw_feather(edit sketch, back.turned(0.25), pen)
-    :gullet => sketch.shape(
-      place.blob([(-18, 20), (-23, 46), (0, 61), (22, 46), (18, 20)]),
-      pens.orange,
-      pen,
-    )
+    :feather => draw_feather(edit sketch, root.turned(0.25), pen)
+    :gullet =>
+      sketch.shape(root.blob([(-18, 20), (-23, 46), (0, 61), (22, 46), (18, 20)]), pens.orange, pen)
     :hair => for lean in [-1.0, -0.35, 0.35, 1.0] {
-      strand = back.curve([(8 * lean, 4), (11 * lean, -20), (25 * lean, -42 + 10 * lean.abs())])
+      strand = root.curve([(8 * lean, 4), (11 * lean, -20), (25 * lean, -42 + 10 * lean.abs())])
       sketch.line(strand, Pen { color: pens.brown, width: pen.width * 1.4 })
     }
     :antenna => {
-      sketch.line(back.curve([(0, 4), (-3, -20), (1, -42)]), pen.scaled(1.2))
-      sketch.shape(back.circle(2, -51, 10), pens.yellow, pen)
+      sketch.line(root.curve([(0, 4), (-3, -20), (1, -42)]), pen.scaled(1.2))
+      sketch.shape(root.circle(2, -51, 10), pens.yellow, pen)
     }
     :bell => {
-      bell = place.moved(0, 36)
+      bell = root.moved(0, 36)
       sketch.dot(bell.point(0, 27), pen.scaled(2.2))
       sketch.shape(
         bell.curve([(-17, 23), (-11, 12), (-7, -2), (7, -2), (11, 12), (17, 23)]),
@@ -117,38 +81,38 @@ pub fn draw_behind(edit sketch: Sketch, part: Part, place: Place, ceiling: F64?,
         pen,
       )
     }
-    :plate => sketch.shape(back.path([(0, 14), (-22, -20), (0, -50), (22, -20)]), pens.orange, pen)
+    :plate => sketch.shape(root.path([(0, 14), (-22, -20), (0, -50), (22, -20)]), pens.orange, pen)
     :leaf => {
-      leaf = back.moved(0, -14).turned(0.4)
+      leaf = root.moved(0, -14).turned(0.4)
       sketch.shape(
         leaf.curve([(0, 0), (-15, -20), (0, -46)]) + leaf.curve([(0, -46), (15, -20), (0, 0)]),
         pens.green,
         pen,
       )
-      sketch.line(back.curve([(-2, 4), (0, -14), (10, -39)]), pen)
+      sketch.line(root.curve([(-2, 4), (0, -14), (10, -39)]), pen)
     }
     :horn =>
-      sketch.shape(back.curve([(-15, 6), (-9, -18), (3, -32), (10, -16), (15, 6)]), pens.tan, pen)
-    :pompom => sketch.shape(fluff(back.moved(0, -21), 23, 23, 9), pens.pink, pen)
+      sketch.shape(root.curve([(-15, 6), (-9, -18), (3, -32), (10, -16), (15, 6)]), pens.tan, pen)
+    :pompom => sketch.shape(fluff(root.moved(0, -21), 23, 23, 9), pens.pink, pen)
     :quills => for lean in [-1.0, -0.5, 0, 0.5, 1] {
-      quill = back.moved(11 * lean, 0).turned(0.2 + 0.36 * lean)
+      quill = root.moved(11 * lean, 0).turned(0.2 + 0.36 * lean)
       sketch.line(quill.path([(0, 6), (0, -46)]), pen)
       sketch.line(quill.path([(0, -36), (0, -50)]), Pen { color: pens.red, width: pen.width * 1.7 })
     }
-    :toadstool => draw_toadstool(edit sketch, back, pen)
+    :toadstool => draw_toadstool(edit sketch, root, pen)
     :antler => {
       bone = Pen { color: pens.brown, width: pen.width * 1.9 }
-      sketch.line(back.curve([(0, 4), (-2, -24), (-16, -40), (-18, -56)]), bone)
-      sketch.line(back.curve([(-2, -22), (14, -36), (18, -54)]), bone)
+      sketch.line(root.curve([(0, 4), (-2, -24), (-16, -40), (-18, -56)]), bone)
+      sketch.line(root.curve([(-2, -22), (14, -36), (18, -54)]), bone)
     }
     :spikes => sketch.shape(
-      back.path([(-28, 8), (-20, -24), (-10, -3), (0, -32), (10, -3), (20, -24), (28, 8)]),
+      root.path([(-28, 8), (-20, -24), (-10, -3), (0, -32), (10, -3), (20, -24), (28, 8)]),
       pens.green,
       pen,
     )
     :flag => {
-      sketch.shape(back.path([(-6, -62), (28, -48), (-5, -34)]), pens.red, pen)
-      sketch.line(back.path([(-4, 4), (-6, -64)]), pen.scaled(1.2))
+      sketch.shape(root.path([(-6, -62), (28, -48), (-5, -34)]), pens.red, pen)
+      sketch.line(root.path([(-4, 4), (-6, -64)]), pen.scaled(1.2))
     }
     else => {}
   }
@@ -178,40 +142,39 @@ fn fluff(place: Place, radius_x: F64, radius_y: F64, lobes: Int) -> List<Point> 
 }
 
 // The things that lie on the trunk, or wrap around it.
-pub fn draw_over(edit sketch: Sketch, part: Part, place: Place, ceiling: F64?, pen: Pen) {
-  side = place.turned(0.1 * jitter(part.quirk, 1))
+pub fn draw_over(edit sketch: Sketch, part: Part, root: Place, pen: Pen) {
   match part.feature {
     :ruffle =>
-      draw_ruffle(edit sketch, side, if part.quirk % 2 == 0 { pens.red } else { pens.pink }, pen)
+      draw_ruffle(edit sketch, root, if part.quirk % 2 == 0 { pens.red } else { pens.pink }, pen)
     :gullet => for x in [-8.0, 6] {
-      sketch.line(place.curve([(x, 37), (x - 1, 44), (x + 2, 51)]), pen.scaled(0.7))
+      sketch.line(root.curve([(x, 37), (x - 1, 44), (x + 2, 51)]), pen.scaled(0.7))
     }
     :freckles => for (x, y) in [(-13.0, -14.0), (6, -18), (-3, -2), (15, -3), (-12, 12), (8, 15)] {
-      sketch.dot(side.point(x, y), Pen { color: pens.brown, width: pen.width * 1.7 })
+      sketch.dot(root.point(x, y), Pen { color: pens.brown, width: pen.width * 1.7 })
     }
-    :wool => sketch.shape(fluff(side.moved(0, -30), 30, 24, 7), none, pen)
+    :wool => sketch.shape(fluff(root.moved(0, -30), 30, 24, 7), none, pen)
     :stripes => for x in [-15.0, 0, 15] {
-      stripe = side.curve([(x - 2, -31), (x + 3, 0), (x - 2, 31)])
+      stripe = root.curve([(x - 2, -31), (x + 3, 0), (x - 2, 31)])
       sketch.line(stripe, Pen { color: pens.violet, width: pen.width * 2 })
     }
     :chevrons => for y in [-20.0, -2] {
-      chevron = side.path([(-17, y), (0, y + 20), (17, y)])
+      chevron = root.path([(-17, y), (0, y + 20), (17, y)])
       sketch.line(chevron, Pen { color: pens.red, width: pen.width * 1.7 })
     }
-    :wing => draw_wing(edit sketch, ducked(side.moved(-12, -6), :wing, ceiling), pen)
+    :wing => draw_wing(edit sketch, root, pen)
     :plaster => for angle in [-0.8, 0.8] {
-      strip = side.turned(angle).path([(-26, -7), (26, -7), (26, 7), (-26, 7)])
+      strip = root.turned(angle).path([(-26, -7), (26, -7), (26, 7), (-26, 7)])
       sketch.shape(strip, pens.tan, pen.scaled(0.8))
     }
     :curl => sketch.line(
-      side.curve([(-15, -8), (-4, -19), (12, -13), (11, 1), (0, 6), (-4, -3), (3, -6)]),
+      root.curve([(-15, -8), (-4, -19), (12, -13), (11, 1), (0, 6), (-4, -3), (3, -6)]),
       pen,
     )
     :button => {
-      sketch.shape(side.circle(0, 0, 16), pens.yellow, pen)
-      for x in [-5.0, 5] { sketch.dot(side.point(x, 0), pen) }
+      sketch.shape(root.circle(0, 0, 16), pens.yellow, pen)
+      for x in [-5.0, 5] { sketch.dot(root.point(x, 0), pen) }
     }
-    :patch => draw_patch(edit sketch, place, part.quirk, pen)
+    :patch => draw_patch(edit sketch, root, part.quirk, pen)
     else => {}
   }
 }
@@ -251,8 +214,7 @@ const patch_colors: List<Color> = [
   pens.violet,
 ]
 
-fn draw_patch(edit sketch: Sketch, place: Place, quirk: u64, pen: Pen) {
-  cloth = place.turned(0.5 * jitter(quirk, 1))
+fn draw_patch(edit sketch: Sketch, cloth: Place, quirk: u64, pen: Pen) {
   color = patch_colors[Int(quirk % u64(patch_colors.size))]
   sketch.shape(cloth.path([(-16, -16), (16, -16), (16, 16), (-16, 16)]), color, pen.scaled(0.85))
   for edge in 0..4 {
