@@ -83,30 +83,44 @@ pub fn Letter.feature(self) -> Feature {
   feature_of(@symbol.lower_ascii())
 }
 
-const joiner = '\u{200d}'
-
 pub fn read(typed: Str) -> List<Letter> {
   // What can't be seen is dropped first, so that it can't split a letter in two.
-  var visible = "", joints = Set<Int>()
+  drop_unseen(typed).letters()
+}
+
+const joiner = '\u{200d}'
+
+// A spelling without the characters that can't be seen. Joiners are among those, but they make
+// several emoji one letter, so `joints` has the byte offsets in `text` at which one was dropped.
+data Visible { text: Text, joints: Set<Int> }
+
+fn drop_unseen(typed: Str) -> Visible {
+  var text = "", joints = Set<Int>()
   for character in typed.chars {
-    if character == joiner and not visible.is_empty() { joints.add(visible.size) }
-    if not is_unseen(character) { visible.push_char(character) }
+    if character == joiner and not text.is_empty() { joints.add(text.size) }
+    if not is_unseen(character) { text.push_char(character) }
   }
 
-  var letters = List<Letter>(), previous: Str = "", start = 0
-  for grapheme in unicode.graphemes(visible) {
-    // An emoji that was joined to the one before it is part of that letter.
-    is_joined = joints.has(start) and unicode.grapheme_count("{previous}{joiner}{grapheme}") == 1
-    if not is_joined {
-      symbol = symbol_of(grapheme)
-      letters.push(Letter { symbol, is_capital: unicode.is_upper(symbol) })
-    }
+  Visible { text, joints }
+}
 
+// A letter for each grapheme, except that an emoji that was joined to the one before it is part of
+// that letter.
+fn Visible.letters(self) -> List<Letter> {
+  var letters = List<Letter>(), previous: Str = "", start = 0
+  for grapheme in unicode.graphemes(@text) {
+    is_joined = @joints.has(start) and unicode.grapheme_count("{previous}{joiner}{grapheme}") == 1
+    if not is_joined { letters.push(letter_of(grapheme)) }
     previous = grapheme
     start += grapheme.size
   }
 
   letters
+}
+
+fn letter_of(grapheme: Str) -> Letter {
+  symbol = symbol_of(grapheme)
+  Letter { symbol, is_capital: unicode.is_upper(symbol) }
 }
 
 fn symbol_of(grapheme: Str) -> Char {
