@@ -177,8 +177,9 @@ fn one_of_each_kind(parts: [Part]) -> List<Part> {
   shown
 }
 
-// The body mixes a part's quirk once more. Without that, every creature's ruffles and patches would
-// change color.
+// A part's quirk chooses its lean, and a ruffle's or a patch's color. Early versions mixed the
+// quirks of the letters on a stretch into one, even for a letter that was alone there. This keeps
+// that step, so that a spelling and a seed still give the colors on the sheets that people saved.
 fn as_drawn(part: Part) -> Part { Part { ..part, quirk: splitmix.mix(part.quirk) } }
 
 // A tube around the spine, which pinches in at each waist and is rounded at both ends.
