@@ -335,15 +335,6 @@ test "a terminal isn't given the sound, even by name" with scenarios {
   })
 }
 
-test "a terminal isn't given the sheet by name" with scenarios {
-  out = each("/dev/stdout", "/dev/tty")
-  with_tool(() => {
-    refused = run_command("a --out {out}", has_terminal: true)
-    expect refused.exit_code == 2
-    expect refused == run_command("a", has_terminal: true)
-  })
-}
-
 test "by any of its usual names, a terminal is given only text" with scenarios {
   product = each(Product.all)
   out = each("/dev/stdout", "/dev/fd/1", "/dev/stderr", "/dev/fd/2", "/dev/tty", "/dev/pts/0")

@@ -17,10 +17,10 @@ pub type Frame =
   | comforted(Step)
 
 pub fn frames(letter_count: Size) -> List<Frame> {
-  claim result.size % 6 == 0
+  // There are five full rows, and another for each six frames of the growl.
+  claim result.size == 30 + min(letter_count, 29) / 6 * 6
 
   // After the first three rows, each run of letters goes off in turn, and none goes off again.
-  claim result.size > 18 + min(letter_count, 29)
   claim every at, run in runs.split(letter_count, 29) { result[18 + at] == :sounding(run) }
   claim every at, frame in result {
     (frame is :sounding(_)) == (18 <= at < 18 + min(letter_count, 29))
@@ -34,7 +34,6 @@ pub fn frames(letter_count: Size) -> List<Frame> {
       and result[result.size - 6 + step] == :comforted(step)
   }
 
-  claim result.size == 30 + min(letter_count, 29) / 6 * 6
   claim every at in 18 + min(letter_count, 29)..result.size - 6 { result[at] == :mortified(at % 6) }
 
   var story = row(step => :peeking(step)) + row(step => :tiptoeing(step))
