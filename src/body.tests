@@ -1,6 +1,6 @@
 import ./canvas { Canvas }
 import ./face { Expression }
-import ./helpers { differences, inked, painted }
+import ./helpers { differences, grown, inked, painted }
 import ./pose { Build, Stance }
 import ./scenes
 import ./spelling
@@ -12,9 +12,9 @@ fn standing(letter_count: Size) -> Pose {
 }
 
 fn portrait(typed: Str) -> Canvas {
-  letters = spelling.read(typed)
+  growler = grown(typed)
   var page = Sketch.new(600, 400, 1)
-  draw(edit page, creature.grow(letters, 1), standing(letters.size))
+  draw(edit page, growler, standing(growler.parts.size))
   page.canvas
 }
 
@@ -39,7 +39,7 @@ test "a question mark anywhere curls the tail, and a second curls it tighter" {
 }
 
 test "a tail keeps its own tip, straight or curled" {
-  growler = creature.grow(spelling.read(each("eee", "ee?")), 1)
+  growler = grown(each("eee", "ee?"))
   pictures = creature.TailTip.all.map(tail_tip => {
     var page = Sketch.new(600, 400, 1)
     draw(
@@ -124,7 +124,7 @@ test "at each length up to 60 and in every frame, each letter lies in its place,
 
 test "at any length the bulge moves on in each frame of the growl, and passes each stretch once" {
   count = each(each(1..=130), 522, 523, 1740, 1741, 20_000)
-  growler = creature.grow(spelling.read("e".repeat(count)), 1)
+  growler = grown("e".repeat(count))
   var passed = List<Int>()
   for frame in storyboard.frames(count) {
     posed = scenes.pose_in(frame, count)
@@ -147,7 +147,7 @@ fn lone(symbol: Str, at: Size, count: Size) -> Text {
 
 fn headless(typed: Str, posed: Pose) -> Canvas {
   var page = Sketch.new(600, 400, 1)
-  draw_from_neck(edit page, creature.grow(spelling.read(typed), 1), posed)
+  draw_from_neck(edit page, grown(typed), posed)
   page.canvas
 }
 
@@ -206,7 +206,7 @@ test "an r, an o and a capital show in every pose" {
 test "a question mark curls the tail in every pose" {
   set_time_limit(120s)
   count = each(3, 40)
-  curly = creature.grow(spelling.read(lone("?", 0, count)), 1)
+  curly = grown(lone("?", 0, count))
   for frame in storyboard.frames(count) {
     posed = scenes.pose_in(frame, count)
     var curled = Sketch.new(600, 400, 1), straight = Sketch.new(600, 400, 1)
@@ -220,7 +220,7 @@ test "a question mark curls the tail in every pose" {
 test "the body has the head's coat in every pose" {
   set_time_limit(120s)
   seed = u64(each(2, 3, 5))
-  growler = creature.grow(spelling.read("eee"), seed)
+  growler = grown("eee", seed)
   for frame in storyboard.frames(3) {
     posed = scenes.pose_in(frame, 3)
     var page = Sketch.new(600, 400, seed)
@@ -270,7 +270,7 @@ test "a capital L has a larger leaf than a small l" {
 
 // The ink of one letter's part, when it's drawn by itself.
 fn ink_of_part(symbol: Str, at: Size, posed: Pose) -> List<Point> {
-  growler = creature.grow(spelling.read(lone(symbol, at, posed.build.stretches)), 1)
+  growler = grown(lone(symbol, at, posed.build.stretches))
   stretch = lay_out(growler, posed)[at]
   var page = Sketch.new(600, 400, 1)
   root = stretch.fitted_root(stretch.parts[0], posed, page)
@@ -317,7 +317,7 @@ test "under the handwriting, a part still stands out, and a capital's is still t
 fn check_stand_out(symbols: Str, plain: Str, at: Size, posed: Pose) {
   (count, scale) = (posed.build.stretches, posed.build.scale)
   without = headless(lone(plain, at, count), posed)
-  place = lay_out(creature.grow(spelling.read(lone(plain, at, count)), 1), posed)[at].place
+  place = lay_out(grown(lone(plain, at, count)), posed)[at].place
   for symbol in symbols.chars {
     showing = differences(headless(lone("{symbol}", at, count), posed), without)
       .count(spot => (spot - place.origin).dot(place.down).abs() > 36 * place.down.length_squared())
@@ -328,7 +328,7 @@ fn check_stand_out(symbols: Str, plain: Str, at: Size, posed: Pose) {
 test "however crowded they are, each belly has an outline of its own, with coat before the next" {
   (symbol, count) = (each("o", "O"), each(21, 40, 60))
   posed = scenes.pose_in(:comforted(each(2, 5)), count)
-  growler = creature.grow(spelling.read(symbol.repeat(count)), 2)
+  growler = grown(symbol.repeat(count), 2)
   var page = Sketch.new(600, 400, 1)
   draw_from_neck(edit page, growler, posed)
 

@@ -1,6 +1,4 @@
-import ./spelling
-
-fn grown(typed: Str, seed: u64 = 1) -> Creature { grow(spelling.read(typed), seed) }
+import ./helpers { grown }
 
 expect grown("grrrp").parts.count(part => part.feature == :ruffle) == 3
 expect grown("mmwooOOOoop").parts.count(part => part.is_swollen) == 3

@@ -1,10 +1,9 @@
 import random
 import ./canvas { Canvas, paper }
 import ./geometry { Point }
-import ./helpers
+import ./helpers { grown, inked, mash }
 import ./runs { Run }
 import ./scenes
-import ./spelling
 
 const symbols = "abcdefghijklmnopqrstuvwxyzABCDEFGHIJKLMNOPQRSTUVWXYZ0123456789?!.,-й"
 
@@ -43,12 +42,11 @@ fn sizes(parts: [Part], is_red: Bool, wobble: u64) -> List<Point> {
   boxes.map(pixels_in)
 }
 
-fn parts_of(typed: Str, seed: u64) -> List<Part> { creature.grow(spelling.read(typed), seed).parts }
+fn parts_of(typed: Str, seed: u64) -> List<Part> { grown(typed, seed).parts }
 
-fn mash(count: Size, seed: u64) -> List<Part> {
+fn random_parts(count: Size, seed: u64) -> List<Part> {
   var rng = random.new(seed +% u64(count))
-  keys = symbols.char_list()
-  parts_of(List.filled_by(count, _ => "{keys[rng.below(keys.size)]}").join(""), seed)
+  parts_of(mash(symbols, count, edit rng), seed)
 }
 
 fn check_apart_and_whole(parts: [Part], loud: Run?, wobble: u64) {
@@ -84,12 +82,17 @@ test "a red comma stays in the handwriting's band" {
   }
 }
 
-type Length = Int where 1 <= it <= 600
+// Up to a growl that has more letters to a frame than the line can hold.
+type GrowlLength = Int where 1 <= it <= 600
 
-test "whatever is typed, its letters are apart and whole" (count: Length, seed: u64, frame: u8) {
+test "whatever is typed, its letters are apart and whole" (
+  count: GrowlLength,
+  seed: u64,
+  frame: u8,
+) {
   // One past the growl's last run, nothing is going off.
   growl = runs.split(count, 29)
-  check_apart_and_whole(mash(count, seed), growl.get(Int(frame) % (growl.size + 1)), seed)
+  check_apart_and_whole(random_parts(count, seed), growl.get(Int(frame) % (growl.size + 1)), seed)
 }
 
 type Slots = Int where 1 <= it <= 18
@@ -117,7 +120,7 @@ fn unfitted_height(parts: [Part], slot: Int, is_red: Bool, wobble: u64) -> F64 {
   pen = Pen { color: pens.violet, width: 1.5 + size }
   var sketch = strip(wobble)
   lettering.write(edit sketch, "{parts[slot].symbol}", place, pen)
-  pixels_in(geometry.bounds([helpers.inked(sketch.canvas)])).y
+  pixels_in(geometry.bounds([inked(sketch.canvas)])).y
 }
 
 fn check_heights(parts: [Part], seed: u64) {
@@ -132,7 +135,7 @@ fn check_heights(parts: [Part], seed: u64) {
 
 test "a letter keeps four fifths of its height, and is taller in red" (count: Slots, seed: u64) {
   set_time_limit(120s)
-  check_heights(mash(count, seed), seed)
+  check_heights(random_parts(count, seed), seed)
 }
 
 // These seeds are the hardest of 3,000: each fails with a nib or a height that's a little less.

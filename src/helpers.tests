@@ -1,6 +1,17 @@
 // What the tests of pictures share.
+import random
 import ./canvas { Canvas, Color, paper }
+import ./creature { Creature }
 import ./geometry { Point, point }
+import ./spelling
+
+pub fn grown(typed: Str, seed: u64 = 1) -> Creature { creature.grow(spelling.read(typed), seed) }
+
+// A spelling of keys that are hit at random.
+pub fn mash(keys: Str, count: Size, edit rng: random.Rng) -> Text {
+  choices = keys.char_list()
+  List.filled_by(count, _ => "{choices[rng.below(choices.size)]}").join("")
+}
 
 // The pixels in which two pictures of one size differ.
 pub fn differences(a: Canvas, b: Canvas) -> List<Point> {

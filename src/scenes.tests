@@ -1,9 +1,8 @@
 import random
 import ./canvas { Canvas, Color, rgb }
 import ./geometry { Point, whole }
-import ./helpers { differences, inked, middle, painted }
+import ./helpers { differences, grown, inked, mash, middle, painted }
 import ./pens
-import ./spelling
 import ./storyboard
 
 fn picture(growler: Creature, frame: Frame, wobble: u64) -> Canvas {
@@ -51,7 +50,7 @@ test "a single letter or a mashed keyboard shows its face in every frame" {
     ("WOWOWYRFWOWOWYRFWOWOWYRFWOWOWYRFWOWOWYRFWOWOWYRFWOWOWYRFWOWOWYRF", 7),
   )
 
-  growler = creature.grow(spelling.read(typed), u64(seed))
+  growler = grown(typed, u64(seed))
   for frame in storyboard.frames(growler.parts.size) {
     check_face_shows_in(frame, growler, u64(seed))
   }
@@ -68,7 +67,7 @@ test "on tiptoe it stands taller, and no two frames have the same stride" {
 
 test "the letter that's going off is the one that bulges" {
   at = each(0..5)
-  growler = creature.grow(spelling.read("eeeee"), 1)
+  growler = grown("eeeee")
   frame = Frame.sounding(Run { first: at, end: at + 1 })
   scene = picture(growler, frame, 1)
   for stretch in 0..5 {
@@ -82,7 +81,7 @@ test "the letter that's going off is the one that bulges" {
 
 test "whatever is typed gets a face" (typed: Text, seed: u64, frame: u8) {
   set_time_limit(120s)
-  growler = creature.grow(spelling.read(typed), seed)
+  growler = grown(typed, seed)
   if growler.parts.is_empty() { return }  // The command refuses this.
   story = storyboard.frames(growler.parts.size)
   check_face_shows_in(story[Int(frame) % story.size], growler, seed)
@@ -97,8 +96,8 @@ test "changing one letter changes only the pixels around its part, in every fram
     ("mmwooOOOoop", "mmwo OOOoop", 4),
   )
 
-  one = creature.grow(spelling.read(before), 3)
-  other = creature.grow(spelling.read(after), 3)
+  one = grown(before, 3)
+  other = grown(after, 3)
   var frames_changed = 0
   for frame in storyboard.frames(before.size) {
     posed = pose_in(frame, before.size)
@@ -141,7 +140,7 @@ test "no part of the creature is cut off by the edge of its frame" {
     ("WWWWWWWWWWWWWWWWWWWWWWWWWWWWW", 2),
   )
 
-  growler = creature.grow(spelling.read(typed), u64(seed))
+  growler = grown(typed, u64(seed))
   for frame in storyboard.frames(typed.size) { check_fits_in(frame, growler, 1) }
 }
 
@@ -157,9 +156,7 @@ fn check_fits_in(frame: Frame, growler: Creature, wobble: u64) {
 }
 
 // A lilac creature with nothing but freckles, so that it has none of the colors of the props.
-fn plain(letter_count: Size) -> Creature {
-  creature.grow(spelling.read("e".repeat(letter_count)), 1)
-}
+fn plain(letter_count: Size) -> Creature { grown("e".repeat(letter_count)) }
 
 const lilac: Color = face.coat_color(:lilac)
 const lining: Color = rgb(0xe6e4ee)
@@ -325,8 +322,8 @@ fn letters_in(ink: [Point]) -> Int {
 // Checks that swapping the letter at `at` changes only the pixels that it owns, and returns how
 // many of those are around its stretch of body.
 fn check_swap_stays_put(typed: Str, at: Size, symbol: Str, seed: u64, frame: Frame) -> Int {
-  one = creature.grow(spelling.read(typed), seed)
-  other = creature.grow(spelling.read(typed[..at] + symbol + typed[at + 1..]), seed)
+  one = grown(typed, seed)
+  other = grown(typed[..at] + symbol + typed[at + 1..], seed)
   posed = pose_in(frame, typed.size)
   own = posed.stretch(((at + 1) * posed.build.stretches - 1) / typed.size)
   rump = posed.spine.place(posed.spine.length()).origin
@@ -387,16 +384,13 @@ test "on a long body, or with a question mark, a changed letter shows and change
 // Every kind of part, plain and swollen.
 const keys = "abcdefghijklmnopqrstuvwxyzABCDEFGHIJKLMNOPQRSTUVWXYZ?! .7"
 
-fn mash(count: Size, edit rng: random.Rng) -> Text {
-  List.filled_by(count, _ => keys[rng.below(keys.size)..][..1]).join("")
-}
+// Up to a body on which every stretch is shared.
+type BodyLength = Int where 1 <= it <= 130
 
-type Length = Int where 1 <= it <= 130
-
-test "swapping any letter for any other changes only its part" (count: Length, seed: u64) {
+test "swapping any letter for any other changes only its part" (count: BodyLength, seed: u64) {
   set_time_limit(120s)
   var rng = random.new(seed +% u64(count))
-  typed = mash(count + 1, edit rng)
+  typed = mash(keys, count + 1, edit rng)
   story = storyboard.frames(count)
   frame = story[rng.below(story.size)]
   _ = check_swap_stays_put(typed[..count], rng.below(count), typed[count..], seed, frame)
@@ -404,19 +398,19 @@ test "swapping any letter for any other changes only its part" (count: Length, s
 
 test "with every kind of part on every stretch, it still shows its face and fits its frame" {
   set_time_limit(120s)
-  growler = creature.grow(spelling.read(keys.repeat(60)), 1)
+  growler = grown(keys.repeat(60))
   frame = each(Frame.peeking(0), :holding_breath(5), :comforted(3), :comforted(5))
   check_face_shows_in(frame, growler, 1)
   check_fits_in(frame, growler, 1)
 }
 
 test "any mash of keys, with any seed, shows its face and fits its frame" (
-  count: Length,
+  count: BodyLength,
   seed: u64,
 ) {
   set_time_limit(120s)
   var rng = random.new(seed +% u64(count))
-  growler = creature.grow(spelling.read(mash(count, edit rng)), seed)
+  growler = grown(mash(keys, count, edit rng), seed)
   story = storyboard.frames(count)
   frame = story[rng.below(story.size)]
   check_face_shows_in(frame, growler, seed)
@@ -447,7 +441,7 @@ test "no kind of part touches the handwriting, small or swollen, going off or no
   (count, at) = each((3, 2), (7, 3), (10, 5), (15, 3), (22, 16))
   for seed, symbol in keys.char_list() {
     typed = "jj,".repeat(8)[..at] + "{symbol}".repeat(count - at)
-    growler = creature.grow(spelling.read(typed), u64(seed))
+    growler = grown(typed, u64(seed))
     for frame in [Frame.sounding(Run { first: at, end: at + 1 }), :mortified(count % 6)] {
       check_writing_is_clear_in(frame, growler, u64(seed))
     }
@@ -457,14 +451,14 @@ test "no kind of part touches the handwriting, small or swollen, going off or no
 test "at any length, the rings and the tallest part stay clear of the handwriting" {
   set_time_limit(120s)
   count = each(each(1..=16), 20, 28, 29, 45, 60, 150)
-  growler = creature.grow(spelling.read("jW".repeat(count)[count..]), u64(count))
+  growler = grown("jW".repeat(count)[count..], u64(count))
   for frame in written_frames(count) { check_writing_is_clear_in(frame, growler, u64(count)) }
 }
 
-test "whatever is typed, nothing touches the handwriting" (count: Length, seed: u64) {
+test "whatever is typed, nothing touches the handwriting" (count: BodyLength, seed: u64) {
   set_time_limit(120s)
   var rng = random.new(seed +% u64(count))
-  growler = creature.grow(spelling.read(mash(count, edit rng)), seed)
+  growler = grown(mash(keys, count, edit rng), seed)
   frames = written_frames(count)
   check_writing_is_clear_in(frames[rng.below(frames.size)], growler, seed)
 }
@@ -472,7 +466,7 @@ test "whatever is typed, nothing touches the handwriting" (count: Length, seed: 
 test "the rings show beside a capital that ducks under the handwriting" {
   set_time_limit(120s)
   (symbol, count) = (each("WOARMTU".char_list()), each(1, 7, 12))
-  growler = creature.grow(spelling.read("{symbol}".repeat(count)), 1)
+  growler = grown("{symbol}".repeat(count))
   for at in 0..count {
     scene = picture(growler, :sounding(Run { first: at, end: at + 1 }), 1)
     expect painted(scene, pens.orange).size > 100
@@ -504,7 +498,7 @@ fn belly_colors(growler: Creature, frame: Frame, wobble: u64) -> List<Color> {
 // Checks that fewer than half of the body's pixels are dark, and that a fifth have the coat's
 // color, from one stroke or two.
 fn check_coat_shows_in(frame: Frame, typed: Str, seed: u64) {
-  growler = creature.grow(spelling.read(typed), seed)
+  growler = grown(typed, seed)
   colors = belly_colors(growler, frame, seed)
   dark = colors.count(color => color.red < 140 and color.green < 140 and color.blue < 140)
   expect (frame, 2 * dark < colors.size) == (frame, true)
@@ -529,7 +523,7 @@ test "a body of o's or O's keeps its coat in every frame" {
 }
 
 test "at any length, bellies keep their coat where the body bunches up" (
-  count: Length,
+  count: BodyLength,
   seed: u64,
   is_capital: Bool,
 ) {
