@@ -1,6 +1,6 @@
 import ./canvas { Canvas }
 import ./face { Expression }
-import ./helpers { differences, grown, inked, painted }
+import ./helpers { Window, check_all_differ, differences, grown, inked, painted }
 import ./pose { Build, Stance }
 import ./scenes
 import ./spelling
@@ -50,26 +50,19 @@ test "a tail keeps its own tip, straight or curled" {
     page.canvas
   })
 
-  for at, picture in pictures {
-    for other in pictures[..at] { expect differences(picture, other).size > 100 }
-  }
+  check_all_differ(pictures, 100)
 }
 
 test "every feature looks different from every other" {
   pictures = "abcdefghijklmnopqrstuvwxyz?! .7".char_list().map(symbol => portrait("e{symbol}e"))
   middle = standing(3).stretch(1).origin
-  for at, picture in pictures {
-    for other in pictures[..at] {
-      var count = 0
-      for y in geometry.whole(middle.y) - 90..geometry.whole(middle.y) + 70 {
-        for x in geometry.whole(middle.x) - 29..geometry.whole(middle.x) + 29 {
-          if picture.color_at(x, y) != other.color_at(x, y) { count += 1 }
-        }
-      }
-
-      expect count > 400
-    }
-  }
+  (x, y) = (geometry.whole(middle.x), geometry.whole(middle.y))
+  check_all_differ(pictures, 400, Window {
+    left: x - 29,
+    top: y - 90,
+    right: x + 29,
+    bottom: y + 70,
+  })
 }
 
 test "each r is a ruffle that stands up from the back" {

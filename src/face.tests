@@ -1,5 +1,5 @@
 import ./canvas { Canvas }
-import ./helpers { differences, painted }
+import ./helpers { check_all_differ, painted }
 import ./scenes
 import ./storyboard
 
@@ -20,12 +20,6 @@ fn portrait(looks: Looks, expression: Expression) -> Canvas {
 // Every expression that a sheet has.
 fn expressions() -> List<Expression> {
   storyboard.frames(6).map(frame => scenes.pose_in(frame, 6).expression)
-}
-
-fn check_all_differ(pictures: [Canvas], by_pixels: Int) {
-  for at, picture in pictures {
-    for other in pictures[..at] { expect differences(picture, other).size > by_pixels }
-  }
 }
 
 test "a creature keeps its own coat, whatever its expression" {

@@ -1,7 +1,7 @@
 import random
-import ./canvas { Canvas, paper }
+import ./canvas { Canvas }
 import ./geometry { Point }
-import ./helpers { grown, inked, mash }
+import ./helpers { grown, inked, mash, split_into_letters }
 import ./runs { Run }
 import ./scenes
 
@@ -16,20 +16,9 @@ fn written(parts: [Part], loud: Run?, wobble: u64) -> Canvas {
   sketch.canvas
 }
 
-// The bounds of each letter's ink, however faint. Ink counts as one letter unless two bare columns
-// part it.
+// The bounds of each letter's ink, however faint.
 fn letter_boxes(picture: Canvas) -> List<Bounds> {
-  var letters = List<List<Point>>(), last_x = -3
-  for x in 0..picture.width {
-    for y in 0..picture.height {
-      if picture.color_at(x, y) == paper { continue }
-      if x - last_x > 2 { letters.push([]) }
-      letters[letters.size - 1].push(point(F64(x), F64(y)))
-      last_x = x
-    }
-  }
-
-  letters.map(ink => geometry.bounds([ink]))
+  split_into_letters(inked(picture)).map(ink => geometry.bounds([ink]))
 }
 
 fn pixels_in(box: Bounds) -> Point { box.high - box.low + point(1, 1) }

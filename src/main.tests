@@ -4,7 +4,8 @@ import server/scenarios {
   write_file,
 }
 import ./canvas { Color }
-import ./helpers { is_coat_of }
+import ./geometry { Point, point, whole }
+import ./helpers { is_coat_of, split_into_letters }
 import ./pens
 import ./sheet
 import ./soundtrack
@@ -438,28 +439,30 @@ test "only the end of a name counts" with scenarios {
   with_tool(() => { expect run_command("o {arguments}") == CommandResult {} })
 }
 
-// An r or a v for each red or violet letter in a frame of a saved sheet, or a ? for any other ink.
-// Ink counts as one letter unless two bare columns part it. Frames count from 1, as in the cues.
-fn handwriting_in(ppm: [u8], frame: Int) -> Text {
-  pixels = ppm.cut_bytes("\n255\n").1 else panic("a sheet has a header")
-  (left, top) = ((frame - 1) % 6 * 600, (frame - 1) / 6 * 400)
-  var letters = List<List<Color>>(), last_x = -3
-  for x in 0..598 {
-    for y in 0..92 {
-      at = ((top + y) * 3600 + left + x) * 3
-      color = Color { red: pixels[at], green: pixels[at + 1], blue: pixels[at + 2] }
-      if color == canvas.paper { continue }
-      expect 0 < x < 597 and y > 0
-      if x - last_x > 2 { letters.push([]) }
-      letters[letters.size - 1].push(color)
-      last_x = x
-    }
-  }
+// Has the command save a sheet, and returns what follows its header.
+fn saved_pixels(arguments: Str, out: Str) -> List<u8> {
+  expect run_command("{arguments} --out {out}") == CommandResult {}
+  saved = read_file_bytes(out) else panic("the sheet was saved")
+  copy (saved.cut_bytes("\n255\n").1 else panic("a sheet has a header"))
+}
 
-  letters
-    .map(ink => {
-      is_red = ink.any(color => is_coat_of(color, pens.red))
-      is_violet = ink.any(color => is_coat_of(color, pens.violet))
+// Frames count from 1, as in the cues.
+fn color_in(pixels: [u8], frame: Int, spot: Point) -> Color {
+  (left, top) = ((frame - 1) % 6 * 600, (frame - 1) / 6 * 400)
+  at = ((top + whole(spot.y)) * 3600 + left + whole(spot.x)) * 3
+  Color { red: pixels[at], green: pixels[at + 1], blue: pixels[at + 2] }
+}
+
+// An r or a v for each red or violet letter in a frame, or a ? for any other ink.
+fn handwriting_in(pixels: [u8], frame: Int) -> Text {
+  band = List.filled_by(598 * 92, at => point(F64(at / 92), F64(at % 92)))
+  ink = band.filter(spot => color_in(pixels, frame, spot) != canvas.paper)
+  expect ink.all(spot => 0 < spot.x < 597 and spot.y > 0)
+  split_into_letters(ink)
+    .map(letter => {
+      colors = letter.map(spot => color_in(pixels, frame, spot))
+      is_red = colors.any(color => is_coat_of(color, pens.red))
+      is_violet = colors.any(color => is_coat_of(color, pens.violet))
       if is_red == is_violet { "?" } else if is_red { "r" } else { "v" }
     })
     .join("")
@@ -476,9 +479,7 @@ test "wide letters can be told apart on the saved sheet" with scenarios {
   )
 
   with_tool(() => {
-    expect run_command("{arguments} --out {out}") == CommandResult {}
-    saved = read_file_bytes(out) else panic("the sheet was saved")
-    expect handwriting_in(saved, frame) == letters
+    expect handwriting_in(saved_pixels(arguments, out), frame) == letters
   })
 }
 
@@ -486,18 +487,14 @@ test "a wing, an antler or the rings aren't among the letters on the saved sheet
   set_time_limit(120s)
   typed = each("grrWrrp", "grrYYYp", "WOOWOOP", "BLUBBLUB")
   with_tool(() => {
-    expect run_command("{typed} --out wing.ppm") == CommandResult {}
-    saved = read_file_bytes("wing.ppm") else panic("the sheet was saved")
-    expect handwriting_in(saved, 22) == "vvvr"
+    expect handwriting_in(saved_pixels(typed, "wing.ppm"), 22) == "vvvr"
   })
 }
 
 test "a body of 60 o's is still yellow where it eats and where it sleeps" with scenarios {
   set_time_limit(120s)
   with_tool(() => {
-    expect run_command("o".repeat(60) + " --seed 2 --out coat.ppm") == CommandResult {}
-    saved = read_file_bytes("coat.ppm") else panic("the sheet was saved")
-    pixels = saved.cut_bytes("\n255\n").1 else panic("a sheet has a header")
+    pixels = saved_pixels("o".repeat(60) + " --seed 2", "coat.ppm")
 
     // Each of these boxes is all body, or body and bare paper, in frames 51 and 54.
     for (left, top, right, bottom) in [(1520, 3420, 1690, 3500), (3290, 3362, 3400, 3386)] {

@@ -1,7 +1,7 @@
 import random
 import ./canvas { Canvas, Color, rgb }
 import ./geometry { Point, whole }
-import ./helpers { differences, grown, inked, mash, middle, painted }
+import ./helpers { differences, grown, inked, mash, middle, painted, split_into_letters }
 import ./pens
 import ./storyboard
 
@@ -303,20 +303,12 @@ test "the growl is written as it's heard, with the letters that are going off in
     scene = picture(plain(count), frame, 1)
     red = painted(scene, pens.red).filter(spot => spot.y < 100)
     violet = painted(scene, pens.violet).filter(spot => spot.y < 100)
-    expect letters_in(red) == loud and letters_in(violet) == min(heard, 18) - loud
+
+    // These leave out faint edges and crossings, so a letter can have narrow gaps inside it.
+    expect split_into_letters(red, bare_columns: 4).size == loud
+    expect split_into_letters(violet, bare_columns: 4).size == min(heard, 18) - loud
     expect geometry.bounds([violet]).high.x < geometry.bounds([red]).low.x
   }
-}
-
-// Counts handwritten letters by the gaps between them.
-fn letters_in(ink: [Point]) -> Int {
-  xs = ink.map(spot => spot.x).sorted_by(x => x)
-  var count = 0
-  for at, x in xs {
-    if at == 0 or x - xs[at - 1] > 4 { count += 1 }
-  }
-
-  count
 }
 
 // Checks that swapping the letter at `at` changes only the pixels that it owns, and returns how
