@@ -12,6 +12,16 @@ import ./soundtrack
 
 fn with_tool(scene: fn()) { scenarios.run(main, autostart: false, scene) }
 
+// Expects exit code 2, a message with these words, and nothing written.
+fn expect_refusal(arguments: Str, out: Str, words: Str) {
+  write_file(out, "the old one")
+  refused = run_command("{arguments} --out {out}")
+  expect refused.exit_code == 2 and refused.stdout == "" and refused.stderr.contains(words)
+  expect read_file(out) == "the old one"
+}
+
+// --- Spellings, and the list of parts ---
+
 test "it says what each letter becomes" with scenarios {
   with_tool(() => {
     expect run_command("'rO?' --parts") == CommandResult {
@@ -88,55 +98,20 @@ test "after --, a spelling may start with a dash" with scenarios {
   })
 }
 
-test "a seed past 64 bits is refused" with scenarios {
-  with_tool(() => expect_refusal("grrrp --seed 18446744073709551616 --parts", "out", "seed"))
-}
-
-test "an empty spelling is refused" with scenarios {
+test "characters that can't be seen add no part and no frame" with scenarios {
   with_tool(() => {
-    refused = run_command("''")
-    expect refused.exit_code == 2 and refused.stdout == ""
-    expect refused.stderr.contains("needs at least one letter")
-  })
-}
-
-test "it saves the sheet for the spelling and the seed" with scenarios {
-  with_tool(() => {
-    expect run_command("grrrp --seed 4 -o grrrp.ppm") == CommandResult {}
-    expect read_file_bytes("grrrp.ppm") == sheet.render(spelling.read("grrrp"), 4)
-  })
-}
-
-test "it says why it can't deliver a sheet" with scenarios {
-  with_tool(() => {
-    expect run_command("o -o missing/o.ppm") == CommandResult {
-      exit_code: 1,
-      stderr: "growl: \"missing/o.ppm\": no such file or folder\n",
+    expect run_command("'grrrp\u{200b}' --cues")
+      == CommandResult { stdout: opening_cues + grrrp_cues }
+    expect run_command("'\u{feff}gr\u{ad}r\u{200e}rp\u{200b}\r' --parts") == CommandResult {
+      stdout: "g  a gullet pouch\nr  a ruffle\nr  a ruffle\nr  a ruffle\np  a pom-pom\n",
     }
 
-    expect run_command("o --seed -1").exit_code == 2
-    on_terminal = run_command("o", has_terminal: true)
-    expect on_terminal.exit_code == 2
-    expect (on_terminal.stdout + on_terminal.stderr).contains("add --out FILE.ppm")
-  })
-}
+    expect run_command("'o…‼—👩\u{200d}🍳\u{2060}' --parts") == CommandResult {
+      stdout: "o  a round stretch of belly\n.  a button\n!  a flag\n"
+        + "—  a sewn-on patch\n👩  a sewn-on patch\n",
+    }
 
-test "a full disk leaves the old picture, and says so" with scenarios {
-  with_tool(() => {
-    write_file("o.ppm", "the old one")
-    main_host().edit_disk(disk => { disk.free_bytes = 1_000_000 })
-    expect run_command("o -o o.ppm")
-      == CommandResult { exit_code: 1, stderr: "growl: \"o.ppm\": the disk is full\n" }
-
-    expect read_file("o.ppm") == "the old one"
-  })
-}
-
-// The list is saved by the same line as the sheet, and is quick enough to make for every fault.
-test "a kill or a power loss leaves the old file or the new one" with scenarios {
-  with_tool(() => {
-    write_file("out", "the old one")
-    check_all_or_nothing("grrrp --parts -o out")
+    expect_refusal("'\u{200b}\u{200e}\t'", "empty.ppm", "needs at least one letter")
   })
 }
 
@@ -144,6 +119,37 @@ test "the list of parts passes no control character to the terminal" with scenar
   with_tool(() => {
     expect run_command("'\u{1b}\u{2028}' --parts")
       == CommandResult { stdout: "\u{fffd}  a sewn-on patch\n" }
+  })
+}
+
+// --- The cues ---
+
+test "it lists where each frame is and when it's up" with scenarios {
+  with_tool(() => {
+    expect run_command("a --cues") == CommandResult { stdout: opening_cues + one_letter_cues }
+    expect run_command("grrrp --cues") == CommandResult { stdout: opening_cues + grrrp_cues }
+    expect run_command("'grö p❓' --cues --seed 9")
+      == CommandResult { stdout: opening_cues + six_letter_cues }
+
+    expect run_command("'GRRRrrrwoooOOOmmm-blublub-urgh?' --cues")
+      == CommandResult { stdout: opening_cues + long_cues }
+  })
+}
+
+test "the cues can be saved, or read on a terminal" with scenarios {
+  with_tool(() => {
+    expect run_command("grrrp --cues -o cues.txt") == CommandResult {}
+    expect read_file("cues.txt") == opening_cues + grrrp_cues
+    on_terminal = run_command("grrrp --cues", has_terminal: true)
+    expect on_terminal.exit_code == 0 and on_terminal.stdout.contains("4660 160 growl 2-2")
+  })
+}
+
+test "wide letters have the usual parts and cues" with scenarios {
+  with_tool(() => {
+    expect run_command("WWW --parts") == CommandResult { stdout: "W  a wing, swollen\n".repeat(3) }
+    expect run_command("WWWWWWWWWW --cues")
+      == CommandResult { stdout: opening_cues + ten_letter_cues }
   })
 }
 
@@ -223,6 +229,28 @@ const six_letter_cues = """
 
   """
 
+const ten_letter_cues = """
+  19 0 1200 4500 160 growl 1-1
+  20 600 1200 4660 160 growl 2-2
+  21 1200 1200 4820 160 growl 3-3
+  22 1800 1200 4980 160 growl 4-4
+  23 2400 1200 5140 160 growl 5-5
+  24 3000 1200 5300 160 growl 6-6
+  25 0 1600 5460 160 growl 7-7
+  26 600 1600 5620 160 growl 8-8
+  27 1200 1600 5780 160 growl 9-9
+  28 1800 1600 5940 160 growl 10-10
+  29 2400 1600 6100 300 mortified
+  30 3000 1600 6400 300 mortified
+  31 0 2000 6700 500 comfort
+  32 600 2000 7200 500 comfort
+  33 1200 2000 7700 500 comfort
+  34 1800 2000 8200 500 comfort
+  35 2400 2000 8700 500 comfort
+  36 3000 2000 9200 500 comfort
+
+  """
+
 const long_cues = """
   19 0 1200 4500 160 growl 1-1
   20 600 1200 4660 160 growl 2-2
@@ -263,180 +291,27 @@ const long_cues = """
 
   """
 
-test "it lists where each frame is and when it's up" with scenarios {
-  with_tool(() => {
-    expect run_command("a --cues") == CommandResult { stdout: opening_cues + one_letter_cues }
-    expect run_command("grrrp --cues") == CommandResult { stdout: opening_cues + grrrp_cues }
-    expect run_command("'grö p❓' --cues --seed 9")
-      == CommandResult { stdout: opening_cues + six_letter_cues }
+// --- The sheet ---
 
-    expect run_command("'GRRRrrrwoooOOOmmm-blublub-urgh?' --cues")
-      == CommandResult { stdout: opening_cues + long_cues }
+test "it saves the sheet for the spelling and the seed" with scenarios {
+  with_tool(() => {
+    expect run_command("grrrp --seed 4 -o grrrp.ppm") == CommandResult {}
+    expect read_file_bytes("grrrp.ppm") == sheet.render(spelling.read("grrrp"), 4)
   })
 }
 
-test "characters that can't be seen add no part and no frame" with scenarios {
+test "it says why it can't deliver a sheet" with scenarios {
   with_tool(() => {
-    expect run_command("'grrrp\u{200b}' --cues")
-      == CommandResult { stdout: opening_cues + grrrp_cues }
-    expect run_command("'\u{feff}gr\u{ad}r\u{200e}rp\u{200b}\r' --parts") == CommandResult {
-      stdout: "g  a gullet pouch\nr  a ruffle\nr  a ruffle\nr  a ruffle\np  a pom-pom\n",
+    expect run_command("o -o missing/o.ppm") == CommandResult {
+      exit_code: 1,
+      stderr: "growl: \"missing/o.ppm\": no such file or folder\n",
     }
 
-    expect run_command("'o…‼—👩\u{200d}🍳\u{2060}' --parts") == CommandResult {
-      stdout: "o  a round stretch of belly\n.  a button\n!  a flag\n"
-        + "—  a sewn-on patch\n👩  a sewn-on patch\n",
-    }
-
-    expect_refusal("'\u{200b}\u{200e}\t'", "empty.ppm", "needs at least one letter")
+    expect run_command("o --seed -1").exit_code == 2
+    on_terminal = run_command("o", has_terminal: true)
+    expect on_terminal.exit_code == 2
+    expect (on_terminal.stdout + on_terminal.stderr).contains("add --out FILE.ppm")
   })
-}
-
-test "the cues can be saved, or read on a terminal" with scenarios {
-  with_tool(() => {
-    expect run_command("grrrp --cues -o cues.txt") == CommandResult {}
-    expect read_file("cues.txt") == opening_cues + grrrp_cues
-    on_terminal = run_command("grrrp --cues", has_terminal: true)
-    expect on_terminal.exit_code == 0 and on_terminal.stdout.contains("4660 160 growl 2-2")
-  })
-}
-
-// Expects exit code 2, a message with these words, and nothing written.
-fn expect_refusal(arguments: Str, out: Str, words: Str) {
-  write_file(out, "the old one")
-  refused = run_command("{arguments} --out {out}")
-  expect refused.exit_code == 2 and refused.stdout == "" and refused.stderr.contains(words)
-  expect read_file(out) == "the old one"
-}
-
-test "it makes only one thing at a time" with scenarios {
-  options = each("--cues --parts", "--sound --cues", "--sound --parts", "--sound --cues --parts")
-  with_tool(() => {
-    expect_refusal("grrrp {options}", "out", "only one of")
-    printed = run_command("grrrp {options}")
-    expect printed.exit_code == 2 and printed.stdout == ""
-  })
-}
-
-test "it saves the sound for the spelling and the seed" with scenarios {
-  with_tool(() => {
-    expect run_command("grrrp --sound --out growl.wav") == CommandResult {}
-    expect read_file_bytes("growl.wav")?.size == 758_564
-    expect run_command("grrrp --sound --seed 4 -o growl.wav", has_terminal: true).exit_code == 0
-    expect read_file_bytes("growl.wav") == soundtrack.render(spelling.read("grrrp"), 4)
-  })
-}
-
-test "a terminal isn't given the sound, even by name" with scenarios {
-  out = each("", "-o /dev/stdout", "-o /dev/fd/2", "-o /dev/tty", "-o /dev/pts/0")
-  with_tool(() => {
-    refused = run_command("o --sound {out}", has_terminal: true)
-    expect refused.exit_code == 2 and not refused.stdout.contains("RIFF")
-    expect (refused.stdout + refused.stderr).contains("--out FILE.wav")
-  })
-}
-
-test "by any of its usual names, a terminal is given only text" with scenarios {
-  product = each(Product.all)
-  out = each("/dev/stdout", "/dev/fd/1", "/dev/stderr", "/dev/fd/2", "/dev/tty", "/dev/pts/0")
-  asked = if product == :sheet { "a" } else { "a --{product}" }
-  with_tool(() => {
-    named = run_command("{asked} --out {out}", has_terminal: true)
-    if product is :cues | :parts {
-      expect named.exit_code != 2
-    } else {
-      expect named.exit_code == 2
-      expect named == run_command(asked, has_terminal: true)
-    }
-  })
-}
-
-test "the sound is refused past 1000 letters, and the cues aren't" with scenarios {
-  with_tool(() => {
-    expect_refusal("r".repeat(1001) + " --sound", "long.wav", "1000")
-    expect run_command("r".repeat(1001) + " --cues").exit_code == 0
-  })
-}
-
-test "a full disk leaves the old sound, and says so" with scenarios {
-  with_tool(() => {
-    write_file("o.wav", "the old one")
-    main_host().edit_disk(disk => { disk.free_bytes = 100_000 })
-    expect run_command("o --sound -o o.wav")
-      == CommandResult { exit_code: 1, stderr: "growl: \"o.wav\": the disk is full\n" }
-
-    expect read_file("o.wav") == "the old one"
-  })
-}
-
-test "a name that promises another kind of file is refused, with the option at fault"
-    with scenarios {
-  (option, out, words) = each(
-    ("", "growl.wav", "add --sound"),
-    ("", "growl.WAV", "add --sound"),
-    ("--cues", ".Wav", "--sound in place of --cues"),
-    ("--parts", "a.ppm.wav", "--sound in place of --parts"),
-    ("--sound", "sheet.PPM", "leave out --sound"),
-    ("--cues", "sheet.pPm", "leave out --cues"),
-    ("--parts", "sheet.ppm", "leave out --parts"),
-  )
-
-  with_tool(() => expect_refusal("grrrp {option}", out, words))
-}
-
-test "the sheet isn't saved as a .png, or the sound as an .mp3" with scenarios {
-  with_tool(() => {
-    expect_refusal("grrrp", "growl.png", ".ppm")
-    expect_refusal("grrrp --sound", "growl.MP3", ".wav")
-  })
-}
-
-test "whatever is made, a name for a format that it never writes is refused, with the ending to use"
-    with scenarios {
-  (option, ending) =
-    each(("", ".ppm"), ("--sound", ".wav"), ("--cues", ".txt"), ("--parts", ".txt"))
-  with_tool(() => {
-    for format in "svg png jpg jpeg gif webp bmp pdf mp3 ogg flac m4a mp4".words() {
-      loud = format.upper_ascii()
-      for out in ["growl.{format}", ".{loud}", "growl{ending}.{loud[..1]}{format[1..]}"] {
-        expect_refusal("o {option}", out, ending)
-      }
-    }
-  })
-}
-
-test "a false name is refused first, then a terminal, and then too many letters" with scenarios {
-  (options, reason) = each(
-    ("-o /dev/pts/0.wav", "--out names a .wav file, so add --sound"),
-    ("--cues -o growl.wav", "--out names a .wav file, which needs --sound in place of --cues"),
-    (
-      "--sound -o /dev/pts/0.ppm",
-      "--out names a .ppm file, so leave out --sound, or choose another name",
-    ),
-    ("--sound -o long.mp3", "--out names another kind of file, so end it in .wav for the sound"),
-    ("-o /dev/pts/0", "a terminal can't show the sheet, so add --out FILE.ppm"),
-    ("--sound -o /dev/pts/0", "a terminal can't play the sound, so use --out FILE.wav"),
-    ("--sound -o long.wav", "--sound takes up to 1000 letters, and this has 1001"),
-  )
-
-  with_tool(() => {
-    expect run_command("r".repeat(1001) + " {options}")
-      == CommandResult { exit_code: 2, stderr: "growl: {reason}\n" }
-  })
-}
-
-test "only the end of a name counts" with scenarios {
-  arguments = each(
-    "--sound -o O.WAV",
-    "--sound -o o.ppm.1",
-    "--cues -o o.wav.txt",
-    "--parts -o wav",
-    "--cues -o o.png.txt",
-    "--parts -o png",
-    "--parts -o o.apng",
-  )
-
-  with_tool(() => { expect run_command("o {arguments}") == CommandResult {} })
 }
 
 // Has the command save a sheet, and returns what follows its header.
@@ -512,32 +387,169 @@ test "a body of 60 o's is still yellow where it eats and where it sleeps" with s
   })
 }
 
-const ten_letter_cues = """
-  19 0 1200 4500 160 growl 1-1
-  20 600 1200 4660 160 growl 2-2
-  21 1200 1200 4820 160 growl 3-3
-  22 1800 1200 4980 160 growl 4-4
-  23 2400 1200 5140 160 growl 5-5
-  24 3000 1200 5300 160 growl 6-6
-  25 0 1600 5460 160 growl 7-7
-  26 600 1600 5620 160 growl 8-8
-  27 1200 1600 5780 160 growl 9-9
-  28 1800 1600 5940 160 growl 10-10
-  29 2400 1600 6100 300 mortified
-  30 3000 1600 6400 300 mortified
-  31 0 2000 6700 500 comfort
-  32 600 2000 7200 500 comfort
-  33 1200 2000 7700 500 comfort
-  34 1800 2000 8200 500 comfort
-  35 2400 2000 8700 500 comfort
-  36 3000 2000 9200 500 comfort
+// --- The sound ---
 
-  """
-
-test "wide letters have the usual parts and cues" with scenarios {
+test "it saves the sound for the spelling and the seed" with scenarios {
   with_tool(() => {
-    expect run_command("WWW --parts") == CommandResult { stdout: "W  a wing, swollen\n".repeat(3) }
-    expect run_command("WWWWWWWWWW --cues")
-      == CommandResult { stdout: opening_cues + ten_letter_cues }
+    expect run_command("grrrp --sound --out growl.wav") == CommandResult {}
+    expect read_file_bytes("growl.wav")?.size == 758_564
+    expect run_command("grrrp --sound --seed 4 -o growl.wav", has_terminal: true).exit_code == 0
+    expect read_file_bytes("growl.wav") == soundtrack.render(spelling.read("grrrp"), 4)
+  })
+}
+
+// --- Saving ---
+
+test "a full disk leaves the old picture, and says so" with scenarios {
+  with_tool(() => {
+    write_file("o.ppm", "the old one")
+    main_host().edit_disk(disk => { disk.free_bytes = 1_000_000 })
+    expect run_command("o -o o.ppm")
+      == CommandResult { exit_code: 1, stderr: "growl: \"o.ppm\": the disk is full\n" }
+
+    expect read_file("o.ppm") == "the old one"
+  })
+}
+
+test "a full disk leaves the old sound, and says so" with scenarios {
+  with_tool(() => {
+    write_file("o.wav", "the old one")
+    main_host().edit_disk(disk => { disk.free_bytes = 100_000 })
+    expect run_command("o --sound -o o.wav")
+      == CommandResult { exit_code: 1, stderr: "growl: \"o.wav\": the disk is full\n" }
+
+    expect read_file("o.wav") == "the old one"
+  })
+}
+
+// The list is saved by the same line as the sheet, and is quick enough to make for every fault.
+test "a kill or a power loss leaves the old file or the new one" with scenarios {
+  with_tool(() => {
+    write_file("out", "the old one")
+    check_all_or_nothing("grrrp --parts -o out")
+  })
+}
+
+// --- Refusals ---
+
+test "an empty spelling is refused" with scenarios {
+  with_tool(() => {
+    refused = run_command("''")
+    expect refused.exit_code == 2 and refused.stdout == ""
+    expect refused.stderr.contains("needs at least one letter")
+  })
+}
+
+test "a seed past 64 bits is refused" with scenarios {
+  with_tool(() => expect_refusal("grrrp --seed 18446744073709551616 --parts", "out", "seed"))
+}
+
+test "it makes only one thing at a time" with scenarios {
+  options = each("--cues --parts", "--sound --cues", "--sound --parts", "--sound --cues --parts")
+  with_tool(() => {
+    expect_refusal("grrrp {options}", "out", "only one of")
+    printed = run_command("grrrp {options}")
+    expect printed.exit_code == 2 and printed.stdout == ""
+  })
+}
+
+test "a name that promises another kind of file is refused, with the option at fault"
+    with scenarios {
+  (option, out, words) = each(
+    ("", "growl.wav", "add --sound"),
+    ("", "growl.WAV", "add --sound"),
+    ("--cues", ".Wav", "--sound in place of --cues"),
+    ("--parts", "a.ppm.wav", "--sound in place of --parts"),
+    ("--sound", "sheet.PPM", "leave out --sound"),
+    ("--cues", "sheet.pPm", "leave out --cues"),
+    ("--parts", "sheet.ppm", "leave out --parts"),
+  )
+
+  with_tool(() => expect_refusal("grrrp {option}", out, words))
+}
+
+test "the sheet isn't saved as a .png, or the sound as an .mp3" with scenarios {
+  with_tool(() => {
+    expect_refusal("grrrp", "growl.png", ".ppm")
+    expect_refusal("grrrp --sound", "growl.MP3", ".wav")
+  })
+}
+
+test "whatever is made, a name for a format that it never writes is refused, with the ending to use"
+    with scenarios {
+  (option, ending) =
+    each(("", ".ppm"), ("--sound", ".wav"), ("--cues", ".txt"), ("--parts", ".txt"))
+  with_tool(() => {
+    for format in "svg png jpg jpeg gif webp bmp pdf mp3 ogg flac m4a mp4".words() {
+      loud = format.upper_ascii()
+      for out in ["growl.{format}", ".{loud}", "growl{ending}.{loud[..1]}{format[1..]}"] {
+        expect_refusal("o {option}", out, ending)
+      }
+    }
+  })
+}
+
+test "only the end of a name counts" with scenarios {
+  arguments = each(
+    "--sound -o O.WAV",
+    "--sound -o o.ppm.1",
+    "--cues -o o.wav.txt",
+    "--parts -o wav",
+    "--cues -o o.png.txt",
+    "--parts -o png",
+    "--parts -o o.apng",
+  )
+
+  with_tool(() => { expect run_command("o {arguments}") == CommandResult {} })
+}
+
+test "a terminal isn't given the sound, even by name" with scenarios {
+  out = each("", "-o /dev/stdout", "-o /dev/fd/2", "-o /dev/tty", "-o /dev/pts/0")
+  with_tool(() => {
+    refused = run_command("o --sound {out}", has_terminal: true)
+    expect refused.exit_code == 2 and not refused.stdout.contains("RIFF")
+    expect (refused.stdout + refused.stderr).contains("--out FILE.wav")
+  })
+}
+
+test "by any of its usual names, a terminal is given only text" with scenarios {
+  product = each(Product.all)
+  out = each("/dev/stdout", "/dev/fd/1", "/dev/stderr", "/dev/fd/2", "/dev/tty", "/dev/pts/0")
+  asked = if product == :sheet { "a" } else { "a --{product}" }
+  with_tool(() => {
+    named = run_command("{asked} --out {out}", has_terminal: true)
+    if product is :cues | :parts {
+      expect named.exit_code != 2
+    } else {
+      expect named.exit_code == 2
+      expect named == run_command(asked, has_terminal: true)
+    }
+  })
+}
+
+test "the sound is refused past 1000 letters, and the cues aren't" with scenarios {
+  with_tool(() => {
+    expect_refusal("r".repeat(1001) + " --sound", "long.wav", "1000")
+    expect run_command("r".repeat(1001) + " --cues").exit_code == 0
+  })
+}
+
+test "a false name is refused first, then a terminal, and then too many letters" with scenarios {
+  (options, reason) = each(
+    ("-o /dev/pts/0.wav", "--out names a .wav file, so add --sound"),
+    ("--cues -o growl.wav", "--out names a .wav file, which needs --sound in place of --cues"),
+    (
+      "--sound -o /dev/pts/0.ppm",
+      "--out names a .ppm file, so leave out --sound, or choose another name",
+    ),
+    ("--sound -o long.mp3", "--out names another kind of file, so end it in .wav for the sound"),
+    ("-o /dev/pts/0", "a terminal can't show the sheet, so add --out FILE.ppm"),
+    ("--sound -o /dev/pts/0", "a terminal can't play the sound, so use --out FILE.wav"),
+    ("--sound -o long.wav", "--sound takes up to 1000 letters, and this has 1001"),
+  )
+
+  with_tool(() => {
+    expect run_command("r".repeat(1001) + " {options}")
+      == CommandResult { exit_code: 2, stderr: "growl: {reason}\n" }
   })
 }

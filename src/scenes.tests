@@ -11,156 +11,20 @@ fn picture(growler: Creature, frame: Frame, wobble: u64) -> Canvas {
   sketch.canvas
 }
 
-// Checks that the eyes and the mouth are inside the frame, and that each of their pixels is just as
-// it would be with nothing else in the picture.
-fn check_face_shows_in(frame: Frame, growler: Creature, seed: u64) {
-  posed = pose_in(frame, growler.parts.size)
-  var alone = Sketch.new(width, height, seed)
-  face.draw(edit alone, posed.head, growler.looks, posed.expression)
-  scene = picture(growler, frame, seed)
-  var dark = 0
-  for spot in face_spots(posed) {
-    color = scene.color_at(whole(spot.x), whole(spot.y))
-    expect color == alone.canvas.color_at(whole(spot.x), whole(spot.y))
-    if color.green < 90 { dark += 1 }
-  }
-
-  expect dark > 200
-}
-
-fn face_spots(posed: Pose) -> List<Point> {
-  var spots = List<Point>()
-  for y in -18..32 {
-    reach = if y < 12 { 36 } else { 12 }
-    for x in -reach..reach { spots.push(posed.head.point(F64(x - 5), F64(y))) }
-  }
-
-  spots
-}
-
-test "a single letter or a mashed keyboard shows its face in every frame" {
-  set_time_limit(120s)
-  (typed, seed) = each(
-    ("o", 1),
-    ("W", 2),
-    (" ", 3),
-    ("grrrp?", 4),
-    ("mmwooOOOoop", 5),
-    ("asdkjfhQWElkjhasd;lfkj[p09u", 6),
-    ("WOWOWYRFWOWOWYRFWOWOWYRFWOWOWYRFWOWOWYRFWOWOWYRFWOWOWYRFWOWOWYRF", 7),
-  )
-
-  growler = grown(typed, u64(seed))
-  for frame in storyboard.frames(growler.parts.size) {
-    check_face_shows_in(frame, growler, u64(seed))
-  }
-}
-
-test "on tiptoe it stands taller, and no two frames have the same stride" {
-  strides = List.filled_by(columns, step => pose_in(:tiptoeing(step), 5))
-  at_ease = pose_in(:holding_breath(0), 5)
-  for at, stride in strides {
-    expect stride.head.origin.y < at_ease.head.origin.y - 10
-    expect strides[..at].all(earlier => earlier.legs != stride.legs)
-  }
-}
-
-test "the letter that's going off is the one that bulges" {
-  at = each(0..5)
-  growler = grown("eeeee")
-  frame = Frame.sounding(Run { first: at, end: at + 1 })
-  scene = picture(growler, frame, 1)
-  for stretch in 0..5 {
-    // The dark outline is 32 to 36 above the spine on a quiet stretch, and further on a bulge.
-    place = pose_in(frame, 5).stretch(stretch)
-    outline = List.filled_by(13, y => place.point(0, -41 - F64(y)))
-    is_bulging = outline.any(spot => scene.color_at(whole(spot.x), whole(spot.y)).red < 110)
-    expect is_bulging == (stretch == at)
-  }
-}
-
-test "whatever is typed gets a face" (typed: Text, seed: u64, frame: u8) {
-  set_time_limit(120s)
-  growler = grown(typed, seed)
-  if growler.parts.is_empty() { return }  // The command refuses this.
-  story = storyboard.frames(growler.parts.size)
-  check_face_shows_in(story[Int(frame) % story.size], growler, seed)
-}
-
-test "changing one letter changes only the pixels around its part, in every frame" {
-  set_time_limit(120s)
-  (before, after, at) = each(
-    ("grrrp", "grorp", 2),
-    ("grrrp", "Grrrp", 0),
-    ("mmwooOOOoop", "mmwooOOOoot", 10),
-    ("mmwooOOOoop", "mmwo OOOoop", 4),
-  )
-
-  one = grown(before, 3)
-  other = grown(after, 3)
-  var frames_changed = 0
-  for frame in storyboard.frames(before.size) {
-    posed = pose_in(frame, before.size)
-    has_writing = frame is :sounding(_) | :mortified(_)
-    changed = differences(picture(one, frame, 5), picture(other, frame, 5))
-    if changed.size > 100 { frames_changed += 1 }
-    for spot in changed {
-      if has_writing and spot.y < 110 { continue }
-      offset = spot - posed.stretch(at).origin
-      expect offset.dot(posed.stretch(at).across).abs() < 75 and offset.length() < 135
-    }
-  }
-
-  // The sweater may hide the part for a row.
-  expect frames_changed >= storyboard.frames(before.size).size - 6
-}
-
-test "no part of the creature is cut off by the edge of its frame" {
-  set_time_limit(120s)
-  (typed, seed) = each(
-    ("WWWWW", 6),
-    // These seeds have the ears that reach furthest: feelers, long ones and pointed ones.
-    ("eeeeeeee", 1),
-    ("eeeeeeee", 6),
-    ("eeeeeeee", 8),
-    ("GWFWBWU", 2),
-    ("WWWWWWWWWW?", 9),
-    // A bell hangs lowest, and this is the length at which the body ducks furthest.
-    ("JJJJJJ", 6),
-    // These are the tallest trimmings, at the lengths that lift them highest and push them
-    // furthest.
-    ("FFFFFF", 8),
-    ("FFFFFFF", 1),
-    ("FFFFFFFFFFFFFFF", 1),
-    ("BBBBBBB", 9),
-    ("IIIIIII", 1),
-    ("LLLLLLL", 7),
-    ("YYYYYYY", 31),
-    ("UUUUUUUUUUUUUY", 6),
-    ("WWWWWWWWWWWWWWWWWWWWWWWWWWWWW", 2),
-  )
-
-  growler = grown(typed, u64(seed))
-  for frame in storyboard.frames(typed.size) { check_fits_in(frame, growler, 1) }
-}
-
-fn check_fits_in(frame: Frame, growler: Creature, wobble: u64) {
-  var alone = Sketch.new(width, height, wobble)
-  body.draw(edit alone, growler, pose_in(frame, growler.parts.size))
-  edge =
-    geometry.subdivide(Place.at(0, 0).path([(0, 0), (599, 0), (599, 399), (0, 399), (0, 0)]), 1)
-  cut = edge.first_where(
-    spot => alone.canvas.color_at(whole(spot.x + 0.5), whole(spot.y + 0.5)) != canvas.paper
-  )
-  expect (frame, cut is none) == (frame, true)
-}
-
 // A lilac creature with nothing but freckles, so that it has none of the colors of the props.
 fn plain(letter_count: Size) -> Creature { grown("e".repeat(letter_count)) }
 
 const lilac: Color = face.coat_color(:lilac)
 const lining: Color = rgb(0xe6e4ee)
 const skin: Color = rgb(0xeeb48c)
+
+// Every kind of part, plain and swollen.
+const keys = "abcdefghijklmnopqrstuvwxyzABCDEFGHIJKLMNOPQRSTUVWXYZ?! .7"
+
+// Up to a body on which every stretch is shared.
+type BodyLength = Int where 1 <= it <= 130
+
+// --- The story, a row at a time ---
 
 test "it peeks from under a sweater, which covers its back" {
   count = each(1, 9, 60)
@@ -197,6 +61,15 @@ test "it tiptoes between desk legs, and one desk goes by in the row" {
   // The far legs stand behind the creature.
   far = steel.filter(spot => [0.0, 390].all(desk => (spot.x - near_x - desk).abs() > 20))
   expect far.count(spot => 120 < spot.y) > 1000
+}
+
+test "on tiptoe it stands taller, and no two frames have the same stride" {
+  strides = List.filled_by(columns, step => pose_in(:tiptoeing(step), 5))
+  at_ease = pose_in(:holding_breath(0), 5)
+  for at, stride in strides {
+    expect stride.head.origin.y < at_ease.head.origin.y - 10
+    expect strides[..at].all(earlier => earlier.legs != stride.legs)
+  }
 }
 
 test "it holds its breath, and so blows up, under the clock and the sign" {
@@ -258,19 +131,19 @@ test "it ends up inside the pencil case, curled up and asleep" {
   expect posed.expression.lids == :asleep and (posed.legs == :curled) == (step == 5)
 }
 
-test "the rings of sound are around the letters that are going off, from head to tail" {
-  set_time_limit(120s)
-  count = each(1, 5, 16, 30, 60, 150)
-  for frame in storyboard.frames(count) {
-    :sounding(run) = frame else continue
-    posed = pose_in(frame, count)
-    rings = painted(picture(plain(count), frame, 1), pens.orange)
-    (first, last) =
-      (run.first * posed.build.stretches / count, (run.end - 1) * posed.build.stretches / count)
-    source = posed.stretch(first).origin.mix(posed.stretch(last).origin, 0.5)
-    inner = 14 + 58 * posed.build.scale
-    expect rings.size > 100
-    expect rings.all(spot => inner - 14 < (spot - source).length() < inner + 50)
+// --- The growl, from head to tail ---
+
+test "the letter that's going off is the one that bulges" {
+  at = each(0..5)
+  growler = grown("eeeee")
+  frame = Frame.sounding(Run { first: at, end: at + 1 })
+  scene = picture(growler, frame, 1)
+  for stretch in 0..5 {
+    // The dark outline is 32 to 36 above the spine on a quiet stretch, and further on a bulge.
+    place = pose_in(frame, 5).stretch(stretch)
+    outline = List.filled_by(13, y => place.point(0, -41 - F64(y)))
+    is_bulging = outline.any(spot => scene.color_at(whole(spot.x), whole(spot.y)).red < 110)
+    expect is_bulging == (stretch == at)
   }
 }
 
@@ -287,6 +160,22 @@ test "the body jumps where the letter is going off" {
       List.filled_by(count, other => still.stretch(other).origin.y - posed.stretch(other).origin.y)
     expect rises[at] > 14
     expect rises.count(rise => rise > 14) < count
+  }
+}
+
+test "the rings of sound are around the letters that are going off, from head to tail" {
+  set_time_limit(120s)
+  count = each(1, 5, 16, 30, 60, 150)
+  for frame in storyboard.frames(count) {
+    :sounding(run) = frame else continue
+    posed = pose_in(frame, count)
+    rings = painted(picture(plain(count), frame, 1), pens.orange)
+    (first, last) =
+      (run.first * posed.build.stretches / count, (run.end - 1) * posed.build.stretches / count)
+    source = posed.stretch(first).origin.mix(posed.stretch(last).origin, 0.5)
+    inner = 14 + 58 * posed.build.scale
+    expect rings.size > 100
+    expect rings.all(spot => inner - 14 < (spot - source).length() < inner + 50)
   }
 }
 
@@ -309,6 +198,210 @@ test "the growl is written as it's heard, with the letters that are going off in
     expect split_into_letters(violet, bare_columns: 4).size == min(heard, 18) - loud
     expect geometry.bounds([violet]).high.x < geometry.bounds([red]).low.x
   }
+}
+
+// --- The face, and the frame's edge ---
+
+// Checks that the eyes and the mouth are inside the frame, and that each of their pixels is just as
+// it would be with nothing else in the picture.
+fn check_face_shows_in(frame: Frame, growler: Creature, seed: u64) {
+  posed = pose_in(frame, growler.parts.size)
+  var alone = Sketch.new(width, height, seed)
+  face.draw(edit alone, posed.head, growler.looks, posed.expression)
+  scene = picture(growler, frame, seed)
+  var dark = 0
+  for spot in face_spots(posed) {
+    color = scene.color_at(whole(spot.x), whole(spot.y))
+    expect color == alone.canvas.color_at(whole(spot.x), whole(spot.y))
+    if color.green < 90 { dark += 1 }
+  }
+
+  expect dark > 200
+}
+
+fn face_spots(posed: Pose) -> List<Point> {
+  var spots = List<Point>()
+  for y in -18..32 {
+    reach = if y < 12 { 36 } else { 12 }
+    for x in -reach..reach { spots.push(posed.head.point(F64(x - 5), F64(y))) }
+  }
+
+  spots
+}
+
+fn check_fits_in(frame: Frame, growler: Creature, wobble: u64) {
+  var alone = Sketch.new(width, height, wobble)
+  body.draw(edit alone, growler, pose_in(frame, growler.parts.size))
+  edge =
+    geometry.subdivide(Place.at(0, 0).path([(0, 0), (599, 0), (599, 399), (0, 399), (0, 0)]), 1)
+  cut = edge.first_where(
+    spot => alone.canvas.color_at(whole(spot.x + 0.5), whole(spot.y + 0.5)) != canvas.paper
+  )
+  expect (frame, cut is none) == (frame, true)
+}
+
+test "a single letter or a mashed keyboard shows its face in every frame" {
+  set_time_limit(120s)
+  (typed, seed) = each(
+    ("o", 1),
+    ("W", 2),
+    (" ", 3),
+    ("grrrp?", 4),
+    ("mmwooOOOoop", 5),
+    ("asdkjfhQWElkjhasd;lfkj[p09u", 6),
+    ("WOWOWYRFWOWOWYRFWOWOWYRFWOWOWYRFWOWOWYRFWOWOWYRFWOWOWYRFWOWOWYRF", 7),
+  )
+
+  growler = grown(typed, u64(seed))
+  for frame in storyboard.frames(growler.parts.size) {
+    check_face_shows_in(frame, growler, u64(seed))
+  }
+}
+
+test "whatever is typed gets a face" (typed: Text, seed: u64, frame: u8) {
+  set_time_limit(120s)
+  growler = grown(typed, seed)
+  if growler.parts.is_empty() { return }  // The command refuses this.
+  story = storyboard.frames(growler.parts.size)
+  check_face_shows_in(story[Int(frame) % story.size], growler, seed)
+}
+
+test "no part of the creature is cut off by the edge of its frame" {
+  set_time_limit(120s)
+  (typed, seed) = each(
+    ("WWWWW", 6),
+    // These seeds have the ears that reach furthest: feelers, long ones and pointed ones.
+    ("eeeeeeee", 1),
+    ("eeeeeeee", 6),
+    ("eeeeeeee", 8),
+    ("GWFWBWU", 2),
+    ("WWWWWWWWWW?", 9),
+    // A bell hangs lowest, and this is the length at which the body ducks furthest.
+    ("JJJJJJ", 6),
+    // These are the tallest trimmings, at the lengths that lift them highest and push them
+    // furthest.
+    ("FFFFFF", 8),
+    ("FFFFFFF", 1),
+    ("FFFFFFFFFFFFFFF", 1),
+    ("BBBBBBB", 9),
+    ("IIIIIII", 1),
+    ("LLLLLLL", 7),
+    ("YYYYYYY", 31),
+    ("UUUUUUUUUUUUUY", 6),
+    ("WWWWWWWWWWWWWWWWWWWWWWWWWWWWW", 2),
+  )
+
+  growler = grown(typed, u64(seed))
+  for frame in storyboard.frames(typed.size) { check_fits_in(frame, growler, 1) }
+}
+
+test "with every kind of part on every stretch, it still shows its face and fits its frame" {
+  set_time_limit(120s)
+  growler = grown(keys.repeat(60))
+  frame = each(Frame.peeking(0), :holding_breath(5), :comforted(3), :comforted(5))
+  check_face_shows_in(frame, growler, 1)
+  check_fits_in(frame, growler, 1)
+}
+
+test "any mash of keys, with any seed, shows its face and fits its frame" (
+  count: BodyLength,
+  seed: u64,
+) {
+  set_time_limit(120s)
+  var rng = random.new(seed +% u64(count))
+  growler = grown(mash(keys, count, edit rng), seed)
+  story = storyboard.frames(count)
+  frame = story[rng.below(story.size)]
+  check_face_shows_in(frame, growler, seed)
+  check_fits_in(frame, growler, seed)
+}
+
+// --- Ducking under the handwriting ---
+
+// The frames of the growl, and the mortified ones.
+fn written_frames(letter_count: Size) -> List<Frame> {
+  storyboard.frames(letter_count).filter(frame => frame is :sounding(_) | :mortified(_))
+}
+
+// Checks that from the top of the frame to 2 pixels below the lowest letter, every pixel is just as
+// it would be with only the handwriting in the picture.
+fn check_writing_is_clear_in(frame: Frame, growler: Creature, wobble: u64) {
+  count = growler.parts.size
+  sounding: Run? = if frame is :sounding(run) { run } else { none }
+  var alone = Sketch.new(width, 120, wobble)
+  handwriting.draw(edit alone, growler.parts, Pose { ..pose_in(frame, count), sounding })
+  lowest = inked(alone.canvas).last() else return  // Spaces leave no ink.
+  band = (whole(lowest.y) + 3) * width * 3
+  is_clear = picture(growler, frame, wobble).pixels[..band] == alone.canvas.pixels[..band]
+  expect (frame, is_clear) == (frame, true)
+}
+
+// A j or a comma hangs as low as any letter does.
+test "no kind of part touches the handwriting, small or swollen, going off or not" {
+  set_time_limit(120s)
+  (count, at) = each((3, 2), (7, 3), (10, 5), (15, 3), (22, 16))
+  for seed, symbol in keys.char_list() {
+    typed = "jj,".repeat(8)[..at] + "{symbol}".repeat(count - at)
+    growler = grown(typed, u64(seed))
+    for frame in [Frame.sounding(Run { first: at, end: at + 1 }), :mortified(count % 6)] {
+      check_writing_is_clear_in(frame, growler, u64(seed))
+    }
+  }
+}
+
+test "at any length, the rings and the tallest part stay clear of the handwriting" {
+  set_time_limit(120s)
+  count = each(each(1..=16), 20, 28, 29, 45, 60, 150)
+  growler = grown("jW".repeat(count)[count..], u64(count))
+  for frame in written_frames(count) { check_writing_is_clear_in(frame, growler, u64(count)) }
+}
+
+test "whatever is typed, nothing touches the handwriting" (count: BodyLength, seed: u64) {
+  set_time_limit(120s)
+  var rng = random.new(seed +% u64(count))
+  growler = grown(mash(keys, count, edit rng), seed)
+  frames = written_frames(count)
+  check_writing_is_clear_in(frames[rng.below(frames.size)], growler, seed)
+}
+
+test "the rings show beside a capital that ducks under the handwriting" {
+  set_time_limit(120s)
+  (symbol, count) = (each("WOARMTU".char_list()), each(1, 7, 12))
+  growler = grown("{symbol}".repeat(count))
+  for at in 0..count {
+    scene = picture(growler, :sounding(Run { first: at, end: at + 1 }), 1)
+    expect painted(scene, pens.orange).size > 100
+  }
+}
+
+// --- Changing one letter ---
+
+test "changing one letter changes only the pixels around its part, in every frame" {
+  set_time_limit(120s)
+  (before, after, at) = each(
+    ("grrrp", "grorp", 2),
+    ("grrrp", "Grrrp", 0),
+    ("mmwooOOOoop", "mmwooOOOoot", 10),
+    ("mmwooOOOoop", "mmwo OOOoop", 4),
+  )
+
+  one = grown(before, 3)
+  other = grown(after, 3)
+  var frames_changed = 0
+  for frame in storyboard.frames(before.size) {
+    posed = pose_in(frame, before.size)
+    has_writing = frame is :sounding(_) | :mortified(_)
+    changed = differences(picture(one, frame, 5), picture(other, frame, 5))
+    if changed.size > 100 { frames_changed += 1 }
+    for spot in changed {
+      if has_writing and spot.y < 110 { continue }
+      offset = spot - posed.stretch(at).origin
+      expect offset.dot(posed.stretch(at).across).abs() < 75 and offset.length() < 135
+    }
+  }
+
+  // The sweater may hide the part for a row.
+  expect frames_changed >= storyboard.frames(before.size).size - 6
 }
 
 // Checks that swapping the letter at `at` changes only the pixels that it owns, and returns how
@@ -373,12 +466,6 @@ test "on a long body, or with a question mark, a changed letter shows and change
   expect frames_changed >= story.size - 6
 }
 
-// Every kind of part, plain and swollen.
-const keys = "abcdefghijklmnopqrstuvwxyzABCDEFGHIJKLMNOPQRSTUVWXYZ?! .7"
-
-// Up to a body on which every stretch is shared.
-type BodyLength = Int where 1 <= it <= 130
-
 test "swapping any letter for any other changes only its part" (count: BodyLength, seed: u64) {
   set_time_limit(120s)
   var rng = random.new(seed +% u64(count))
@@ -388,82 +475,7 @@ test "swapping any letter for any other changes only its part" (count: BodyLengt
   _ = check_swap_stays_put(typed[..count], rng.below(count), typed[count..], seed, frame)
 }
 
-test "with every kind of part on every stretch, it still shows its face and fits its frame" {
-  set_time_limit(120s)
-  growler = grown(keys.repeat(60))
-  frame = each(Frame.peeking(0), :holding_breath(5), :comforted(3), :comforted(5))
-  check_face_shows_in(frame, growler, 1)
-  check_fits_in(frame, growler, 1)
-}
-
-test "any mash of keys, with any seed, shows its face and fits its frame" (
-  count: BodyLength,
-  seed: u64,
-) {
-  set_time_limit(120s)
-  var rng = random.new(seed +% u64(count))
-  growler = grown(mash(keys, count, edit rng), seed)
-  story = storyboard.frames(count)
-  frame = story[rng.below(story.size)]
-  check_face_shows_in(frame, growler, seed)
-  check_fits_in(frame, growler, seed)
-}
-
-// The frames of the growl, and the mortified ones.
-fn written_frames(letter_count: Size) -> List<Frame> {
-  storyboard.frames(letter_count).filter(frame => frame is :sounding(_) | :mortified(_))
-}
-
-// Checks that from the top of the frame to 2 pixels below the lowest letter, every pixel is just as
-// it would be with only the handwriting in the picture.
-fn check_writing_is_clear_in(frame: Frame, growler: Creature, wobble: u64) {
-  count = growler.parts.size
-  sounding: Run? = if frame is :sounding(run) { run } else { none }
-  var alone = Sketch.new(width, 120, wobble)
-  handwriting.draw(edit alone, growler.parts, Pose { ..pose_in(frame, count), sounding })
-  lowest = inked(alone.canvas).last() else return  // Spaces leave no ink.
-  band = (whole(lowest.y) + 3) * width * 3
-  is_clear = picture(growler, frame, wobble).pixels[..band] == alone.canvas.pixels[..band]
-  expect (frame, is_clear) == (frame, true)
-}
-
-// A j or a comma hangs as low as any letter does.
-test "no kind of part touches the handwriting, small or swollen, going off or not" {
-  set_time_limit(120s)
-  (count, at) = each((3, 2), (7, 3), (10, 5), (15, 3), (22, 16))
-  for seed, symbol in keys.char_list() {
-    typed = "jj,".repeat(8)[..at] + "{symbol}".repeat(count - at)
-    growler = grown(typed, u64(seed))
-    for frame in [Frame.sounding(Run { first: at, end: at + 1 }), :mortified(count % 6)] {
-      check_writing_is_clear_in(frame, growler, u64(seed))
-    }
-  }
-}
-
-test "at any length, the rings and the tallest part stay clear of the handwriting" {
-  set_time_limit(120s)
-  count = each(each(1..=16), 20, 28, 29, 45, 60, 150)
-  growler = grown("jW".repeat(count)[count..], u64(count))
-  for frame in written_frames(count) { check_writing_is_clear_in(frame, growler, u64(count)) }
-}
-
-test "whatever is typed, nothing touches the handwriting" (count: BodyLength, seed: u64) {
-  set_time_limit(120s)
-  var rng = random.new(seed +% u64(count))
-  growler = grown(mash(keys, count, edit rng), seed)
-  frames = written_frames(count)
-  check_writing_is_clear_in(frames[rng.below(frames.size)], growler, seed)
-}
-
-test "the rings show beside a capital that ducks under the handwriting" {
-  set_time_limit(120s)
-  (symbol, count) = (each("WOARMTU".char_list()), each(1, 7, 12))
-  growler = grown("{symbol}".repeat(count))
-  for at in 0..count {
-    scene = picture(growler, :sounding(Run { first: at, end: at + 1 }), 1)
-    expect painted(scene, pens.orange).size > 100
-  }
-}
+// --- The coat on a body of bellies ---
 
 // The colors of the pixels that are inside a body of bellies, and that nothing else covers.
 fn belly_colors(growler: Creature, frame: Frame, wobble: u64) -> List<Color> {
