@@ -58,7 +58,7 @@ There are no open questions.
 - A capital's whole beat is at least one and a half times as loud as its small letter's would be.
 - Beats join without clicks, rrr or ooo is one unbroken noise, and no sample reaches full scale.
 - A frame of the exam is quieter than any beat but a waist's.
-- The crunch is in the fourth comfort frame and the snore is in the sixth. The other four are silent.
+- The crunch is in the fourth comfort frame and the snore in the sixth. The other four are silent.
 
 ### The command
 - These are refused with exit code 2, and nothing is written:
